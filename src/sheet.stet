@@ -1,0 +1,152 @@
+// Reads a cue sheet. README.md describes the format.
+import ./layers { Layer, Paces }
+import ./song { Country, Landmark, Pause, Sight, Song, Stretch, TopSpeed }
+import ./timing { Frame }
+
+// All that's wrong with a sheet, with a message for each mistake.
+pub data Mistakes { messages: List<Text> }
+
+type Mistake { message: Text }
+
+fn mistake(take message: Text) -> Mistake { Mistake { message } }
+
+fn read_time(word: Str) -> Frame {
+  timing.parse(word) else fail mistake("\"{word}\" isn't a time like 1:05 or 1:05.5, up to 120:00")
+}
+
+fn read_paces(word: Str) -> Paces {
+  if word.parse_digits(10) is some(number) and Paces.of(number) is some(paces) { return paces }
+  fail mistake("\"{word}\" isn't a whole number of paces, up to {layers.max_paces}")
+}
+
+fn read_layer(word: Str) -> Layer {
+  if Layer.from_name(word) is some(layer) and layer.takes_landmarks() { return layer }
+  fail mistake("\"{word}\" isn't a landmark's layer: use near, middle or far")
+}
+
+fn read_sight(word: Str) -> Sight {
+  if Sight.from_name(word) is some(sight) { return sight }
+  fail mistake("there's no picture of \"{word}\": use {Sight.all.map(it => it.name).join(", ")}")
+}
+
+fn read_top_speed(word: Str) -> TopSpeed {
+  if word.parse_digits(10) is some(number) and TopSpeed.of(number) is some(speed) { return speed }
+  fail mistake("the top speed has to be a whole number of paces a second, from 1 to 20")
+}
+
+fn read_length(word: Str) -> Frame {
+  length = read_time(word)
+  if length == 0 { fail mistake("the song has to last at least one frame") }
+  length
+}
+
+fn read_landmark(text: Str) -> Landmark {
+  (head, lyric) = text.cut('|')
+  words = head.words().list()
+  [time, distance, layer, sight, _, ..] =
+    words else fail mistake("expected cue TIME PACES LAYER PICTURE NAME")
+
+  Landmark {
+    frame: read_time(time),
+    paces: read_paces(distance),
+    layer: read_layer(layer),
+    sight: read_sight(sight),
+    name: words[4..].join(" "),
+    lyric: (lyric else "").trim(),
+  }
+}
+
+fn read_pause(text: Str) -> Pause {
+  [start, "to", end] = text.words().list() else fail mistake("expected pause TIME to TIME")
+  from = read_time(start)
+  to = read_time(end)
+  if from >= to {
+    fail mistake("the pause has to end at least one frame after it starts")
+  }
+
+  Pause { from, to }
+}
+
+fn read_stretch(country: Country, text: Str) -> Stretch {
+  [start, "to", end] =
+    text.words().list() else fail mistake("expected {country.name} PACES to PACES")
+  from = read_paces(start)
+  to = read_paces(end)
+  if from >= to {
+    fail mistake("the {country.name} has to end after it starts")
+  }
+
+  Stretch { country, from, to }
+}
+
+// A song as far as it has been read, and the keywords that have been met.
+type Draft { song: Song, keywords: Set<Text> }
+
+fn Draft.add_stretch(edit self, stretch: Stretch) {
+  clash = @song.stretches.first_where(other => other.from < stretch.to and stretch.from < other.to)
+  if clash is some(other) {
+    fail mistake("this overlaps the {other.country.name} from {other.from} to {other.to}")
+  }
+
+  @song.stretches.push(stretch)
+}
+
+fn Draft.read_line(edit self, line: Str) {
+  keyword = line.words().first() else return
+  if keyword.starts_with("#") { return }
+  rest = line.trim().trim_prefix(keyword).trim()
+  if keyword is "title" | "length" | "seed" | "top-speed" {
+    if @keywords.has(keyword) { fail mistake("the {keyword} was already given") }
+    @keywords.add(keyword)
+  }
+
+  match keyword {
+    "title" => @song.title = rest
+    "length" => @song.length = read_length(rest)
+    "seed" => @song.seed = rest.to_int() else fail mistake("the seed has to be a whole number")
+    "top-speed" => @song.top_speed = read_top_speed(rest)
+    "cue" => @song.landmarks.push(read_landmark(rest))
+    "pause" => @song.pauses.push(read_pause(rest))
+    else => {
+      country = Country.from_name(keyword) else fail mistake(
+        "a line starts with title, length, seed, top-speed, cue, pause, forest, town, shore or "
+          + "meadow, and not \"{keyword}\""
+      )
+
+      @add_stretch(read_stretch(country, rest))
+    }
+  }
+}
+
+fn overruns(song: Song) -> List<Text> {
+  ending = "the song ends at {timing.clock(song.length)}"
+  var messages = List<Text>()
+  for landmark in song.landmarks {
+    if landmark.frame > song.length { messages.push("{landmark.label()} comes after {ending}") }
+  }
+
+  for pause in song.pauses {
+    if pause.to > song.length {
+      messages.push("the pause at {timing.clock(pause.from)} goes on after {ending}")
+    }
+  }
+
+  messages
+}
+
+pub fn read(text: Str) -> Song {
+  var draft = Draft { song: Song { length: 0 }, keywords: Set() }, messages = List<Text>()
+  for index, line in text.trim_prefix("\u{feff}").lines() {
+    draft.read_line(line) catch e { messages.push("line {index + 1}: {e.message}") }
+  }
+
+  if not draft.keywords.has("length") {
+    messages.push("the song needs a length, as in \"length 2:30\"")
+  }
+
+  if draft.song.length > 0 { messages.append(overruns(draft.song)) }
+  if not messages.is_empty() { fail Mistakes { messages } }
+
+  draft.song.landmarks.sort_by(landmark => (landmark.frame, landmark.paces))
+  draft.song
+}

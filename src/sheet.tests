@@ -1,0 +1,89 @@
+fn mistakes_in(text: Str) -> List<Text> {
+  _ = read(text) catch e { return e.messages }
+  []
+}
+
+test "reads every kind of line, and sorts the cues" {
+  text = """
+    # A comment
+    title  The Ash Grove
+    length 1:00
+
+    seed -3
+    top-speed 9
+    forest 0 to 20
+    shore 20 to 45
+    pause 0:20 to 0:22.4
+    cue 0:30 40 far ship The  Mary Ellen | She's #1 | they said
+      cue 0:10 15 near oak Oak
+    """
+
+  expect read(text) == Song {
+    title: "The Ash Grove",
+    length: 1500,
+    seed: -3,
+    top_speed: 9,
+    landmarks: [
+      Landmark { name: "Oak", sight: :oak, layer: :near, frame: 250, paces: 15 },
+      Landmark {
+        name: "The Mary Ellen",
+        lyric: "She's #1 | they said",
+        sight: :ship,
+        layer: :far,
+        frame: 750,
+        paces: 40,
+      },
+    ],
+    pauses: [Pause { from: 500, to: 560 }],
+    stretches: [
+      Stretch { country: :forest, from: 0, to: 20 },
+      Stretch { country: :shore, from: 20, to: 45 },
+    ],
+  }
+}
+
+test "accepts what a Windows editor saves" {
+  expect read("\u{feff}length\t0:10\r\n\r\n") == Song { length: 250 }
+}
+
+table BadLine | line: Str                    | hint: Str {
+  keyword     | "swamp 1 to 2"               | "and not \"swamp\""
+  repeat      | "length 0:30"                | "the length was already given"
+  seed        | "seed x"                     | "the seed has to be"
+  no_speed    | "top-speed 0"                | "from 1 to 20"
+  high_speed  | "top-speed 21"               | "from 1 to 20"
+  no_name     | "cue 0:10 5 far oak | Words" | "expected cue TIME"
+  time        | "cue 10 5 far oak A"         | "\"10\" isn't a time"
+  negative    | "cue 0:10 -5 far oak A"      | "\"-5\" isn't a whole number"
+  huge        | "cue 0:10 1000001 far oak A" | "up to 1000000"
+  layer       | "cue 0:10 5 road oak A"      | "use near, middle or far"
+  sight       | "cue 0:10 5 far yak A"       | "use oak, stones,"
+  half_pause  | "pause 0:10"                 | "expected pause"
+  no_pause    | "pause 0:10 to 0:10.01"      | "at least one frame"
+  no_stretch  | "town 9 to 9"                | "has to end after it starts"
+  overlap     | "town 0 to 11"               | "overlaps the forest from 10 to 20"
+}
+
+test "a bad line is reported by its number" {
+  bad = each(BadLine.all)
+  messages = mistakes_in("length 1:00\nforest 10 to 20\n{bad.line}")
+  expect messages.size == 1
+  expect messages[0].starts_with("line 3: ") and messages[0].contains(bad.hint)
+}
+
+test "everything has to fit in the song" {
+  expect mistakes_in("") == ["the song needs a length, as in \"length 2:30\""]
+  expect mistakes_in("length 0:00") == ["line 1: the song has to last at least one frame"]
+  expect mistakes_in("cue 0:10 1 far oak A\npause 0:09 to 0:10\nlength 0:10").is_empty()
+  expect mistakes_in("cue 0:11 1 far oak A\npause 0:09 to 0:11\nlength 0:10") == [
+    "\"A\" (0:11.00, pace 1) comes after the song ends at 0:10.00",
+    "the pause at 0:09.00 goes on after the song ends at 0:10.00",
+  ]
+}
+
+test "a damaged sheet is read or refused, with no panic" (position: u16, patch: Text) {
+  text =
+    "length 1:00.5\nseed 4\ntop-speed 7\ntown 1 to 9\npause 0:01 to 0:02\ncue 0:09 5 far oak A | B"
+  at = Int(position) % text.size
+  _ = mistakes_in("{text[..at]}{patch}{text[at + 1..]}")
+}

@@ -1,0 +1,50 @@
+// What the singer asks for.
+import ./layers { Layer, Paces }
+import ./timing { Frame }
+
+pub type Sight =
+  | oak
+  | stones
+  | well
+  | gallows
+  | cottage
+  | inn
+  | mill
+  | church
+  | castle
+  | lighthouse
+  | bridge
+  | ship
+
+pub data Landmark {
+  name: Text,
+  lyric: Text = "",
+  sight: Sight,
+  layer: Layer,
+  frame: Frame,  // its cue
+  paces: Paces,  // its distance along the road
+} where layer.takes_landmarks()
+
+// The scroll shows the same picture from the first of these frames to the second.
+pub data Pause { from: Frame, to: Frame } where from < to
+
+// The land is meadow wherever no stretch says otherwise.
+pub type Country = meadow | forest | town | shore
+
+pub data Stretch { country: Country, from: Paces, to: Paces } where from < to
+
+// In paces a second. At 20, the road crosses the window in under two seconds.
+pub type TopSpeed = Int where 1 <= it <= 20
+
+pub data Song {
+  title: Text = "",
+  length: Frame,
+  seed: Int = 1,
+  top_speed: TopSpeed = 6,
+  landmarks: List<Landmark> = [],  // in the order of their cues
+  pauses: List<Pause> = [],
+  stretches: List<Stretch> = [],
+}
+
+// Says which landmark a message is about.
+pub fn Landmark.label(self) -> Text { "\"{@name}\" ({timing.clock(@frame)}, pace {@paces})" }
