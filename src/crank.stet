@@ -1,0 +1,98 @@
+// Where the crank stands on each frame of a song.
+import ./layers { Ticks, ticks_per_pace }
+import ./legs { Limits }
+import ./planner { Goal, Miss }
+import ./song { Song }
+import ./timing { Frame, frames_per_second }
+
+// A speed of one pace a second, in ticks a frame.
+pub const unit_speed = ticks_per_pace / frames_per_second
+
+const stroll = 2 * unit_speed
+const frames_to_top_speed = 2 * frames_per_second
+
+pub type Crank { pub readonly positions: List<Ticks> } where positions.size > 0
+
+pub fn Crank.end(self) -> Ticks { @positions[@positions.size - 1] }
+
+// How far the crank has turned since the frame before.
+pub fn Crank.speed(self, frame: Frame) -> Int {
+  if frame == 0 { 0 } else { @positions[frame] - @positions[frame - 1] }
+}
+
+// The cues that no cranking could meet, with a message for each.
+pub data Unplayable { messages: List<Text> }
+
+fn explain(song: Song, miss: Miss) -> Text {
+  previous = if miss.after is some(at) { song.landmarks[at].label() } else { "the start" }
+  reason = match miss.trouble {
+    :behind => "needs backward travel from {previous}"
+    :too_far(most) => "needs too much speed: from {previous}, at up to {song.top_speed.with_noun("pace")} a second, "
+      + "the scroll only reaches pace {most / ticks_per_pace} by then"
+    :too_close(least) =>
+      "needs backward travel: from {previous}, the scroll can't slow down in time, "
+        + "and runs on to pace {least.ceil_div(ticks_per_pace)}"
+  }
+
+  "{song.landmarks[miss.goal].label()} {reason}"
+}
+
+// The planner only proposes. This check, which shares none of its limits, decides.
+fn can_play(song: Song, positions: [Ticks]) -> Bool {
+  if positions.size != song.length + 1 or positions[0] != 0 { return false }
+  top = song.top_speed * unit_speed
+  is_smooth = positions.size.all_below(frame => {
+    before = positions[frame] - positions[max(frame - 1, 0)]
+    after = positions[min(frame + 1, song.length)] - positions[frame]
+    0 <= after <= top and (after - before).abs() * frames_to_top_speed <= top
+  })
+
+  is_smooth
+    and song.pauses.all(it => it.to <= song.length and positions[it.from] == positions[it.to])
+    and song.landmarks.all(it => {
+      it.frame <= song.length and positions[it.frame] == it.paces * ticks_per_pace
+    })
+}
+
+// These claims hold because the answer is checked on every call. Their numbers are README.md's:
+// a pace is 10,000 ticks, a second is 25 frames, and it takes 50 to reach the top speed.
+pub fn plan(song: Song) -> Crank {
+  claim if succeeds { result.positions.size == song.length + 1 }
+  claim if succeeds {
+    every it in song.landmarks {
+      it.frame <= song.length and result.positions[it.frame] == it.paces * 10_000
+    }
+  }
+
+  claim if succeeds {
+    every it in song.pauses {
+      it.to <= song.length and result.positions[it.from] == result.positions[it.to]
+    }
+  }
+
+  claim if succeeds {
+    every frame in 0..song.length { 0 <= result.speed(frame + 1) * 25 <= song.top_speed * 10_000 }
+  }
+
+  claim if succeeds {
+    every frame in 0..song.length {
+      (result.speed(frame + 1) - result.speed(frame)).abs() * 25 * 50 <= song.top_speed * 10_000
+    }
+  }
+
+  top = song.top_speed * unit_speed
+  limits = Limits(song.length, song.pauses, top, top / frames_to_top_speed)
+  goals = song.landmarks.map(it => Goal { frame: it.frame, ticks: it.paces * ticks_per_pace })
+  speeds = planner.plan(limits, goals, stroll) catch missed {
+    fail Unplayable { messages: missed.misses.map(miss => explain(song, miss)) }
+  }
+
+  var positions = List<Ticks>(), position = 0
+  for speed in speeds {
+    position += speed
+    positions.push(position)
+  }
+
+  if not can_play(song, positions) { panic("the planned cranking breaks a rule") }
+  Crank { positions }
+}

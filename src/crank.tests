@@ -1,0 +1,64 @@
+import ./sheet
+import ./song { Pause }
+
+fn refusals(text: Str) -> List<Text> {
+  _ = plan(sheet.read(text)) catch Unplayable(e) { return e.messages }
+  []
+}
+
+test "the crank meets each cue, and waits through a pause" {
+  text = "length 0:30\ncue 0:10 20 far oak A\npause 0:12 to 0:15\ncue 0:25 50 near inn B"
+  crank = plan(sheet.read(text))
+  expect crank.positions[250] == 200_000 and crank.positions[625] == 500_000
+  expect crank.positions[299] < crank.positions[300]
+  expect crank.positions[300] == crank.positions[375]
+  expect crank.positions[375] < crank.positions[376]
+  expect crank.end() > 500_000 and crank.speed(750) == 0
+}
+
+test "cues that can't be met are named" {
+  text = """
+    length 1:00
+    cue 0:02 30 far oak Hasty Oak
+    cue 0:10 54 far mill Mill
+    cue 0:10.4 55 far well Well
+    cue 0:20 40 near inn Inn
+    cue 0:30 80 near ship Ship
+    """
+
+  expect refusals(text) == [
+    "\"Hasty Oak\" (0:02.00, pace 30) needs too much speed: from the start, "
+      + "at up to 6 paces a second, the scroll only reaches pace 6 by then",
+    "\"Well\" (0:10.40, pace 55) needs backward travel: from \"Mill\" (0:10.00, pace 54), "
+      + "the scroll can't slow down in time, and runs on to pace 56",
+    "\"Inn\" (0:20.00, pace 40) needs backward travel from \"Mill\" (0:10.00, pace 54)",
+  ]
+}
+
+test "cues on the first and last frames, in a pause and at the same time" {
+  expect refusals("length 0:10\ncue 0:00 0 far oak A\ncue 0:10 9 far oak B").is_empty()
+  expect refusals("length 0:10\npause 0:04 to 0:06\ncue 0:05 7 far oak A").is_empty()
+  expect refusals("length 0:10\ncue 0:05 7 far oak A\ncue 0:05 7 near well B").is_empty()
+  expect refusals("length 0:10\ncue 0:05 8 far oak A\ncue 0:05 7 near well B").size == 1
+  expect refusals("length 0:10\ncue 0:00 1 far oak A").size == 1
+  expect refusals("length 0:10\npause 0:00 to 0:10\ncue 0:10 1 far oak A").size == 1
+  expect refusals("length 0:00.04").is_empty()
+}
+
+test "the check refuses cranking that's backward, jerky, too fast, restless or off its cue" {
+  song = Song { length: 4, top_speed: 1 }
+  expect can_play(song, [0, 8, 24, 32, 32])
+  expect not can_play(song, [0, 8, 24, 32])
+  expect not can_play(song, [0, 1, 0, 0, 0])
+  expect not can_play(song, [0, 8, 25, 34, 35])
+  expect not can_play(Song { ..song, pauses: [Pause { from: 2, to: 4 }] }, [0, 8, 24, 32, 32])
+  expect not can_play(sheet.read("length 0:00.08\ncue 0:00.04 1 far oak A"), [0, 8, 8])
+
+  var positions: List<Ticks> = [0]
+  for frame in 1..=102 {
+    positions.push(positions[frame - 1] + 8 * min(frame, 102 - frame))
+  }
+
+  expect not can_play(Song { length: 102, top_speed: 1 }, positions)
+  expect can_play(Song { length: 102, top_speed: 2 }, positions)
+}
