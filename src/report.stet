@@ -1,0 +1,34 @@
+// The plan, as a table for whoever turns the crank.
+import unicode
+import ./crank { Crank, unit_speed }
+import ./layers { ticks_per_pace }
+import ./song { Song }
+import ./timing { Frame }
+
+fn in_units(amount: Int, unit: Int) -> Text { (F64(amount) / F64(unit)).to_fixed(1) }
+
+pub fn timetable(song: Song, crank: Crank) -> Text {
+  var events = List<(Frame, Text)>()
+  events.push((0, "start"))
+  for it in song.landmarks {
+    events.push((it.frame, "{it.name} ({it.layer.name} {it.sight.name})"))
+  }
+
+  for it in song.pauses { events.push((it.from, "pause until {timing.clock(it.to)}")) }
+  events.push((song.length, "end"))
+  events.sort_by(((frame, _)) => frame)
+
+  var rows: List<List<Text>> = [["time", "pace", "speed", "what"]]
+  for (frame, what) in events {
+    pace = in_units(crank.positions[frame], ticks_per_pace)
+
+    // A frame lies between two steps. The slower one shows that the crank has come to rest.
+    speed = min(crank.speed(frame), crank.speed(min(frame + 1, song.length)))
+    rows.push([timing.clock(frame), pace, in_units(speed, unit_speed), what])
+  }
+
+  var fastest = 0
+  for frame in 0..=song.length { fastest = max(fastest, crank.speed(frame)) }
+  unicode.format_table(rows, [:right, :right, :right])
+    + "The fastest cranking is {in_units(fastest, unit_speed)} paces a second.\n"
+}
