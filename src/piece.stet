@@ -1,0 +1,28 @@
+// A figure that has been put on a layer.
+import ./figure { Figure }
+import ./layers { Layer }
+
+pub type Percent = Int where 1 <= it <= 1000
+
+// `x` and `y` are where its foot is on the strip.
+pub data Piece { layer: Layer, figure: Figure, x: Int, y: Int, scale: Percent }
+
+pub data Box { left: Int, right: Int, top: Int, bottom: Int }
+
+// A box on the strip that holds all of the piece.
+pub fn Piece.box(self) -> Box {
+  claim result.left + result.right == 2 * @x and result.bottom == @y
+  claim (result.right - @x) * 100 >= @figure.reach * @scale
+  claim (@y - result.top) * 100 >= @figure.height * @scale
+
+  reach = (@figure.reach * @scale).ceil_div(100)
+  height = (@figure.height * @scale).ceil_div(100)
+  Box { left: @x - reach, right: @x + reach, top: @y - height, bottom: @y }
+}
+
+test "a box is rounded outward" {
+  var figure = Figure()
+  figure.block(:wood, 0, 0, 10, 31)
+  piece = Piece { layer: :far, figure, x: 100, y: 300, scale: 50 }
+  expect piece.box() == Box { left: 97, right: 103, top: 284, bottom: 300 }
+}
