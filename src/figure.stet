@@ -93,6 +93,8 @@ pub fn Figure.gable(edit self, paint: Paint, x: Int, y: Int, width: Int, height:
 }
 
 pub fn Figure.arch(edit self, paint: Paint, x: Int, y: Int, width: Int, height: Int) {
+  require height >= width
+
   @block(paint, x, y, width, height - width / 2)
   @disc(paint, x, y + height - width / 2, width / 2)
 }
