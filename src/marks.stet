@@ -1,0 +1,106 @@
+// Puts each landmark on its strip, and says what would stand in front of it.
+import ./layers { Layer, Paces, Ticks, ticks_per_pace }
+import ./piece { Box, Piece }
+import ./sights
+import ./song { Landmark }
+
+// A landmark, with the piece that shows it.
+pub data Mark { landmark: Landmark, piece: Piece }
+
+// The ground is leveled to this line under each landmark that's on land.
+pub fn terrace(layer: Layer) -> Int { (layer.crest + layer.valley) / 2 }
+
+// Where a place on a strip appears in the window, in ten-thousandths of a pixel.
+pub spec fn in_window(layer: Layer, x: Int, crank: Int) -> Int { x * 10_000 - crank * layer.gear }
+
+pub spec fn is_centered(piece: Piece, crank: Int) -> Bool {
+  in_window(piece.layer, piece.x, crank) == 960 / 2 * 10_000
+}
+
+// Whether the two pieces' boxes are apart in the window, with the crank at this position.
+pub spec fn are_apart(a: Piece, b: Piece, crank: Int) -> Bool {
+  a.box().bottom <= b.box().top
+    or b.box().bottom <= a.box().top
+    or in_window(a.layer, a.box().right, crank) <= in_window(b.layer, b.box().left, crank)
+    or in_window(b.layer, b.box().right, crank) <= in_window(a.layer, a.box().left, crank)
+}
+
+pub fn place(landmark: Landmark) -> Mark {
+  claim result.landmark == landmark and result.piece.layer == landmark.layer
+  claim is_centered(result.piece, landmark.paces * 10_000)
+  claim every front: Layer {
+    if front.is_nearer_than(landmark.layer) { result.piece.box().bottom < front.crest }
+  }
+
+  layer = landmark.layer
+  level = if sights.is_afloat(landmark.sight) { layer.waterline } else { terrace(layer) }
+  figure = sights.draw(landmark.sight)
+  x = layer.strip_x(landmark.paces)
+  Mark { landmark, piece: Piece { layer, figure, x, y: level + 4, scale: layer.scale } }
+}
+
+// Whether a piece would hide any of this landmark on its cue. One on the same strip counts, since
+// the two would be painted over each other.
+pub fn Mark.is_hidden_by(self, other: Piece) -> Bool {
+  claim result
+    == (other.layer.gear >= @piece.layer.gear
+      and not are_apart(@piece, other, @landmark.paces * 10_000))
+
+  if @piece.layer.is_nearer_than(other.layer) { return false }
+  slide = @landmark.paces * (other.layer.gear - @piece.layer.gear)
+  own = @piece.box()
+  box = other.box()
+  box.left - slide < own.right
+    and own.left < box.right - slide
+    and box.top < own.bottom
+    and own.top < box.bottom
+}
+
+// The landmarks that another would hide, with a message for each.
+pub data Crowded { messages: List<Text> }
+
+fn find_blocker(marks: [Mark], index: Int) -> Int? {
+  claim if result is none {
+    every other in 0..marks.size {
+      other == index or not marks[index].is_hidden_by(marks[other].piece)
+    }
+  }
+
+  for other, candidate in marks {
+    if other != index and marks[index].is_hidden_by(candidate.piece) { return other }
+  }
+
+  none
+}
+
+pub spec fn are_all_in_view(marks: [Mark]) -> Bool {
+  every i in 0..marks.size {
+    every j in 0..marks.size {
+      i == j
+        or marks[j].piece.layer.gear < marks[i].piece.layer.gear
+        or are_apart(marks[i].piece, marks[j].piece, marks[i].landmark.paces * 10_000)
+    }
+  }
+}
+
+pub fn check_views(marks: [Mark]) {
+  claim if succeeds { are_all_in_view(marks) }
+
+  var messages = List<Text>()
+  for index, mark in marks {
+    invariant if messages.is_empty() {
+      every i in 0..index {
+        every j in 0..marks.size { i == j or not marks[i].is_hidden_by(marks[j].piece) }
+      }
+    }
+
+    if find_blocker(marks, index) is some(other) {
+      blocker = marks[other].landmark.label()
+      messages.push(
+        "{mark.landmark.label()} would be covered by {blocker}: move them further apart"
+      )
+    }
+  }
+
+  if not messages.is_empty() { fail Crowded { messages } }
+}
