@@ -3,7 +3,9 @@ import cli
 import io
 import printf
 import ./crank
+import ./marks
 import ./report
+import ./scene { Scene }
 import ./sheet
 
 // Paints a landscape that rolls past in time with a song.
@@ -12,12 +14,11 @@ type Command =
 
 Command is cli.Cli
 
+fn load(file: cli.File) -> Scene { scene.compose(sheet.read(io.read_text(file.path()))) }
+
 fn run(command: Command) {
   match command {
-    :plan(file) => {
-      song = sheet.read(io.read_text(file.path()))
-      io.write_stdout(report.timetable(song, crank.plan(song)))
-    }
+    :plan(file) => io.write_stdout(report.timetable(load(file)))
   }
 }
 
@@ -35,6 +36,7 @@ fn main() -> u8 {
     return match failure {
       sheet.Mistakes(e) => complain(1, e.messages)
       crank.Unplayable(e) => complain(1, e.messages)
+      marks.Crowded(e) => complain(1, e.messages)
       io.Error(e) => complain(2, ["{e}"])
     }
   }

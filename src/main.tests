@@ -65,3 +65,14 @@ test "each way of failing has its message and its exit code" with scenarios {
     expect run_command("--help").stdout.contains("usage")
   })
 }
+
+test "a landmark that another would cover is named" with scenarios {
+  with_tool(() => {
+    scenarios.write_file("crowded", "length 0:20\ncue 0:10 20 far mill A\ncue 0:11 22 near oak B")
+    expect run_command("plan crowded") == CommandResult {
+      exit_code: 1,
+      stderr: "scroll: \"A\" (0:10.00, pace 20) would be covered by \"B\" (0:11.00, pace 22): "
+        + "move them further apart\n",
+    }
+  })
+}

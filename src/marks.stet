@@ -19,17 +19,17 @@ pub spec fn is_centered(piece: Piece, crank: Int) -> Bool {
 
 // Whether the two pieces' boxes are apart in the window, with the crank at this position.
 pub spec fn are_apart(a: Piece, b: Piece, crank: Int) -> Bool {
-  a.box().bottom <= b.box().top
-    or b.box().bottom <= a.box().top
-    or in_window(a.layer, a.box().right, crank) <= in_window(b.layer, b.box().left, crank)
-    or in_window(b.layer, b.box().right, crank) <= in_window(a.layer, a.box().left, crank)
+  a.y <= b.top()
+    or b.y <= a.top()
+    or in_window(a.layer, a.right(), crank) <= in_window(b.layer, b.left(), crank)
+    or in_window(b.layer, b.right(), crank) <= in_window(a.layer, a.left(), crank)
 }
 
 pub fn place(landmark: Landmark) -> Mark {
   claim result.landmark == landmark and result.piece.layer == landmark.layer
   claim is_centered(result.piece, landmark.paces * 10_000)
   claim every front: Layer {
-    if front.is_nearer_than(landmark.layer) { result.piece.box().bottom < front.crest }
+    if front.is_nearer_than(landmark.layer) { result.piece.y < front.crest }
   }
 
   layer = landmark.layer
@@ -39,12 +39,14 @@ pub fn place(landmark: Landmark) -> Mark {
   Mark { landmark, piece: Piece { layer, figure, x, y: level + 4, scale: layer.scale } }
 }
 
-// Whether a piece would hide any of this landmark on its cue. One on the same strip counts, since
-// the two would be painted over each other.
+// On the landmark's cue, the other piece is behind it or apart from it. One on the same strip isn't
+// behind, since the two would be painted over each other.
+pub spec fn Mark.is_clear_of(self, other: Piece) -> Bool {
+  other.layer.gear < @piece.layer.gear or are_apart(@piece, other, @landmark.paces * 10_000)
+}
+
 pub fn Mark.is_hidden_by(self, other: Piece) -> Bool {
-  claim result
-    == (other.layer.gear >= @piece.layer.gear
-      and not are_apart(@piece, other, @landmark.paces * 10_000))
+  claim result == not @is_clear_of(other)
 
   if @piece.layer.is_nearer_than(other.layer) { return false }
   slide = @landmark.paces * (other.layer.gear - @piece.layer.gear)
@@ -62,7 +64,7 @@ pub data Crowded { messages: List<Text> }
 fn find_blocker(marks: [Mark], index: Int) -> Int? {
   claim if result is none {
     every other in 0..marks.size {
-      other == index or not marks[index].is_hidden_by(marks[other].piece)
+      other == index or marks[index].is_clear_of(marks[other].piece)
     }
   }
 
@@ -75,11 +77,7 @@ fn find_blocker(marks: [Mark], index: Int) -> Int? {
 
 pub spec fn are_all_in_view(marks: [Mark]) -> Bool {
   every i in 0..marks.size {
-    every j in 0..marks.size {
-      i == j
-        or marks[j].piece.layer.gear < marks[i].piece.layer.gear
-        or are_apart(marks[i].piece, marks[j].piece, marks[i].landmark.paces * 10_000)
-    }
+    every j in 0..marks.size { i == j or marks[i].is_clear_of(marks[j].piece) }
   }
 }
 
@@ -90,7 +88,7 @@ pub fn check_views(marks: [Mark]) {
   for index, mark in marks {
     invariant if messages.is_empty() {
       every i in 0..index {
-        every j in 0..marks.size { i == j or not marks[i].is_hidden_by(marks[j].piece) }
+        every j in 0..marks.size { i == j or marks[i].is_clear_of(marks[j].piece) }
       }
     }
 

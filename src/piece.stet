@@ -9,11 +9,14 @@ pub data Piece { layer: Layer, figure: Figure, x: Int, y: Int, scale: Percent }
 
 pub data Box { left: Int, right: Int, top: Int, bottom: Int }
 
-// A box on the strip that holds all of the piece.
+// The edges of the scaled figure on its strip, rounded outward to whole pixels.
+pub spec fn Piece.left(self) -> Int { (@x * 100 - @figure.reach * @scale).floor_div(100) }
+pub spec fn Piece.right(self) -> Int { (@x * 100 + @figure.reach * @scale).ceil_div(100) }
+pub spec fn Piece.top(self) -> Int { (@y * 100 - @figure.height * @scale).floor_div(100) }
+
 pub fn Piece.box(self) -> Box {
-  claim result.left + result.right == 2 * @x and result.bottom == @y
-  claim (result.right - @x) * 100 >= @figure.reach * @scale
-  claim (@y - result.top) * 100 >= @figure.height * @scale
+  claim result.left == @left() and result.right == @right()
+  claim result.top == @top() and result.bottom == @y
 
   reach = (@figure.reach * @scale).ceil_div(100)
   height = (@figure.height * @scale).ceil_div(100)

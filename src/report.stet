@@ -1,13 +1,15 @@
 // The plan, as a table for whoever turns the crank.
 import unicode
-import ./crank { Crank, unit_speed }
+import ./crank { unit_speed }
 import ./layers { ticks_per_pace }
-import ./song { Song }
+import ./scene { Scene }
 import ./timing { Frame }
 
 fn in_units(amount: Int, unit: Int) -> Text { (F64(amount) / F64(unit)).to_fixed(1) }
 
-pub fn timetable(song: Song, crank: Crank) -> Text {
+pub fn timetable(scene: Scene) -> Text {
+  song = scene.song
+  crank = scene.crank
   var events = List<(Frame, Text)>()
   events.push((0, "start"))
   for it in song.landmarks {

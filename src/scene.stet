@@ -1,0 +1,55 @@
+// The whole landscape, and the cranking that goes with it. Every picture is drawn from a Scene.
+import random
+import ./crank { Crank }
+import ./ground { Ground }
+import ./layers { Layer }
+import ./marks { Mark, are_all_in_view, is_centered }
+import ./song { Song }
+import ./zones
+
+pub type Scene {
+  pub readonly song: Song,
+  pub readonly crank: Crank,
+  pub readonly grounds: List<Ground>,  // from the back to the front
+  pub readonly marks: List<Mark>,
+}
+  // Every landmark is there, on the layer that was asked for.
+  claim @marks.size == @song.landmarks.size and every i in 0..@marks.size {
+    @marks[i].landmark == @song.landmarks[i] and @marks[i].piece.layer == @song.landmarks[i].layer
+  }
+  // On its cue frame, the crank is at its distance and it's in the middle of the window.
+  claim every it in @marks {
+    it.landmark.frame < @crank.positions.size
+      and @crank.positions[it.landmark.frame] == it.landmark.paces * 10_000
+      and is_centered(it.piece, @crank.positions[it.landmark.frame])
+  }
+  // No other landmark covers it then.
+  claim are_all_in_view(@marks)
+  // Nor does a nearer hill.
+  claim every it in @marks {
+    every ground in @grounds {
+      if ground.layer.is_nearer_than(it.piece.layer) {
+        every y in ground.heights { y > it.piece.y }
+      }
+    }
+  }
+
+pub fn compose(take song: Song) -> Scene {
+  claim if succeeds { result.song == old song }
+
+  turning = crank.plan(song)
+  var placed = List<Mark>()
+  for landmark in song.landmarks { placed.push(marks.place(landmark)) }
+  marks.check_views(placed)
+
+  var grounds = List<Ground>()
+  for layer in Layer.all {
+    var rng = random.stream(song.seed, Int(layer))
+    residents = placed.filter(mark => mark.piece.layer == layer)
+    grounds.push(
+      Ground(layer, zones.lay_out(layer, song.stretches, turning.end()), residents, edit rng)
+    )
+  }
+
+  Scene { song, crank: turning, grounds, marks: placed }
+}
