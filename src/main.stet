@@ -3,22 +3,63 @@ import cli
 import io
 import printf
 import ./crank
+import ./layers { Layer }
 import ./marks
 import ./report
 import ./scene { Scene }
 import ./sheet
+import ./strips
 
 // Paints a landscape that rolls past in time with a song.
 type Command =
-  | plan(sheet: cli.File)  // check a cue sheet, and print how to crank it
+  | plan(sheet: cli.File)                     // check a cue sheet, and print how to crank it
+  | paint(sheet: cli.File, folder: cli.File)  // save the strips in a folder
 
 Command is cli.Cli
 
 fn load(file: cli.File) -> Scene { scene.compose(sheet.read(io.read_text(file.path()))) }
 
+// The files that `paint` saves.
+type Picture = sky | strip(Layer)
+
+fn Picture.path(self, folder: Path) -> Path {
+  match self {
+    :sky => "{folder}/sky.svg"
+    :strip(layer) => "{folder}/strip-{Int(layer) + 1}-{layer.name}.svg"
+  }
+}
+
+fn Picture.draw(self, landscape: Scene) -> Text {
+  match self {
+    :sky => strips.backdrop(landscape)
+    :strip(layer) => strips.strip(landscape, landscape.grounds[Int(layer)])
+  }
+}
+
+type BadArgument { message: Text }
+
+fn paint(file: cli.File, folder: Path) {
+  // A sheet that's refused leaves the folder as it was.
+  claim before io.save(_, _, _) { load returned _ }
+
+  landscape = load(file)
+  var pictures: List<Picture> = [:sky]
+  for layer in Layer.all { pictures.push(:strip(layer)) }
+
+  io.make_folders(folder)
+  for picture in pictures {
+    if io.is_same_file(file.path(), picture.path(folder)) {
+      fail BadArgument { message: "a picture would be saved over the cue sheet" }
+    }
+  }
+
+  for picture in pictures { io.save(picture.path(folder), picture.draw(landscape)) }
+}
+
 fn run(command: Command) {
   match command {
     :plan(file) => io.write_stdout(report.timetable(load(file)))
+    :paint(file, folder) => paint(file, folder.path())
   }
 }
 
@@ -37,6 +78,7 @@ fn main() -> u8 {
       sheet.Mistakes(e) => complain(1, e.messages)
       crank.Unplayable(e) => complain(1, e.messages)
       marks.Crowded(e) => complain(1, e.messages)
+      BadArgument(e) => complain(2, [e.message])
       io.Error(e) => complain(2, ["{e}"])
     }
   }

@@ -1,5 +1,5 @@
 // These tests run the real main on a simulated machine.
-import server/scenarios { CommandResult, run_command }
+import server/scenarios { CommandResult, read_file, run_command }
 
 const walk = """
   title A <Short> Walk
@@ -74,5 +74,38 @@ test "a landmark that another would cover is named" with scenarios {
       stderr: "scroll: \"A\" (0:10.00, pace 20) would be covered by \"B\" (0:11.00, pace 22): "
         + "move them further apart\n",
     }
+  })
+}
+
+test "paint saves the sky and each strip, with its timings" with scenarios {
+  with_tool(() => {
+    expect run_command("paint walk out") == CommandResult {}
+    for name in ["sky", "strip-1-peaks", "strip-3-middle", "strip-5-road", "strip-6-verge"] {
+      expect (read_file("out/{name}.svg") else "").ends_with("</svg>\n")
+    }
+
+    near = read_file("out/strip-4-near.svg") else ""
+    expect near.contains("<title>A &lt;Short&gt; Walk (near strip)</title>")
+    expect near.contains("<title>The oak</title><g transform='translate(700 394)")
+    expect near.contains("<text x='700' dx='4' y='556'>0:05.00 The oak</text>")
+    expect not near.contains("The mill")
+    expect (read_file("out/strip-2-far.svg") else "").contains("The mill")
+  })
+}
+
+test "paint saves nothing for a song that's refused, or over its own sheet" with scenarios {
+  with_tool(() => {
+    expect run_command("paint impossible out")
+      == CommandResult { exit_code: 1, stderr: impossible_report }
+    expect read_file("out/sky.svg") is none
+
+    scenarios.write_file("strip-5-road.svg", walk)
+    expect run_command("paint strip-5-road.svg .") == CommandResult {
+      exit_code: 2,
+      stderr: "scroll: a picture would be saved over the cue sheet\n",
+    }
+
+    expect read_file("strip-5-road.svg") == walk and read_file("sky.svg") is none
+    expect run_command("paint walk typo").exit_code == 2
   })
 }
