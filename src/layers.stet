@@ -7,6 +7,10 @@ pub const window_width = 960
 pub const window_height = 540
 pub const window_middle = 480  // where the walker is
 
+// The edges of the track that the walker follows, on the road layer.
+pub const track_top = 480
+pub const track_bottom = 510
+
 pub const ticks_per_pace = 10_000
 pub const max_paces = 1_000_000  // more than the longest song can cover at the highest speed
 

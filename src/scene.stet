@@ -4,6 +4,8 @@ import ./crank { Crank }
 import ./ground { Ground }
 import ./layers { Layer }
 import ./marks { Mark, are_all_in_view, is_centered }
+import ./piece { Piece }
+import ./scenery
 import ./song { Song }
 import ./zones
 
@@ -12,6 +14,7 @@ pub type Scene {
   pub readonly crank: Crank,
   pub readonly grounds: List<Ground>,  // from the back to the front
   pub readonly marks: List<Mark>,
+  pub readonly scenery: List<Piece>,
 }
   // Every landmark is there, on the layer that was asked for.
   claim @marks.size == @song.landmarks.size and every i in 0..@marks.size {
@@ -25,6 +28,10 @@ pub type Scene {
   }
   // No other landmark covers it then.
   claim are_all_in_view(@marks)
+  // Nor does a tree, a house or any other prop.
+  claim every piece in @scenery {
+    every it in @marks { it.is_clear_of(piece) }
+  }
   // Nor does a nearer hill.
   claim every it in @marks {
     every ground in @grounds {
@@ -42,14 +49,15 @@ pub fn compose(take song: Song) -> Scene {
   for landmark in song.landmarks { placed.push(marks.place(landmark)) }
   marks.check_views(placed)
 
-  var grounds = List<Ground>()
+  var grounds = List<Ground>(), props = List<Piece>()
   for layer in Layer.all {
     var rng = random.stream(song.seed, Int(layer))
     residents = placed.filter(mark => mark.piece.layer == layer)
-    grounds.push(
-      Ground(layer, zones.lay_out(layer, song.stretches, turning.end()), residents, edit rng)
-    )
+    land = Ground(layer, zones.lay_out(layer, song.stretches, turning.end()), residents, edit rng)
+    props.append(scenery.scatter(land, edit rng))
+    grounds.push(land)
   }
 
-  Scene { song, crank: turning, grounds, marks: placed }
+  cleared = scenery.clear_views(props, placed)
+  Scene { song, crank: turning, grounds, marks: placed, scenery: cleared }
 }

@@ -8,6 +8,7 @@ test "a scene has a strip for each layer, long enough for the whole song" {
 
 test "the seed chooses the landscape" {
   first = compose(sheet.read("length 0:20\nseed 1"))
-  expect first.grounds == compose(sheet.read("length 0:20\nseed 1")).grounds
-  expect first.grounds != compose(sheet.read("length 0:20\nseed 2")).grounds
+  second = compose(sheet.read("length 0:20\nseed 2"))
+  expect first == compose(sheet.read("length 0:20\nseed 1"))
+  expect first.grounds != second.grounds and first.scenery != second.scenery
 }

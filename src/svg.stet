@@ -123,7 +123,8 @@ fn land(ground: Ground) -> Html {
   sea = Tint { rgb: 0xc4dadc, percent: (Layer.road.gear - layer.gear) * 2 }.color(:sea)
   for span in ground.waters { parts.push(bay(span, layer.waterline, 22, sea)) }
   if layer is :road {
-    parts.push("<rect y='480' width='{ground.width()}' height='30' fill='{tint.color(:track)}'/>\n")
+    outline = "M0 {layers.track_top}H{ground.width()}V{layers.track_bottom}H0z"
+    parts.push("<path fill='{tint.color(:track)}' d='{outline}'/>\n")
   }
 
   "{land_gradient(ground)}\n{parts}"
@@ -133,6 +134,9 @@ fn land(ground: Ground) -> Html {
 pub fn layer(scene: Scene, ground: Ground) -> Html {
   tint = tint_of(ground.layer)
   var parts = List<Html>()
+  for it in scene.scenery {
+    if it.layer == ground.layer { parts.push(piece(it, tint)) }
+  }
 
   // Landmarks keep more of their color, so that they catch the eye.
   for mark in scene.marks {
