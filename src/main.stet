@@ -8,12 +8,15 @@ import ./marks
 import ./report
 import ./scene { Scene }
 import ./sheet
+import ./show
 import ./strips
+import ./timing
 
 // Paints a landscape that rolls past in time with a song.
 type Command =
   | plan(sheet: cli.File)                     // check a cue sheet, and print how to crank it
   | paint(sheet: cli.File, folder: cli.File)  // save the strips in a folder
+  | still(sheet: cli.File, time: Text)        // print the picture at a time such as 1:05, as SVG
 
 Command is cli.Cli
 
@@ -56,10 +59,21 @@ fn paint(file: cli.File, folder: Path) {
   for picture in pictures { io.save(picture.path(folder), picture.draw(landscape)) }
 }
 
+fn still(file: cli.File, time: Str) {
+  frame = timing.parse(time) else fail BadArgument { message: "\"{time}\" isn't a time like 1:05" }
+  landscape = load(file)
+  if frame > landscape.song.length {
+    fail BadArgument { message: "the song ends at {timing.clock(landscape.song.length)}" }
+  }
+
+  io.write_stdout(show.still(landscape, frame))
+}
+
 fn run(command: Command) {
   match command {
     :plan(file) => io.write_stdout(report.timetable(load(file)))
     :paint(file, folder) => paint(file, folder.path())
+    :still(file, time) => still(file, time)
   }
 }
 

@@ -109,3 +109,17 @@ test "paint saves nothing for a song that's refused, or over its own sheet" with
     expect run_command("paint walk typo").exit_code == 2
   })
 }
+
+test "still prints one frame, with the words that go with it" with scenarios {
+  with_tool(() => {
+    picture = run_command("still walk 0:05").stdout
+    expect picture.contains("<g id='near' transform='translate(-220.0000)'>")
+    expect picture.contains(">Down by the oak &amp; the ash</text>")
+    expect run_command("still walk 0:04.96").stdout.contains(">A &lt;Short&gt; Walk</text>")
+    expect run_command("still walk 0:20").stdout.contains(">The mill</text>")
+    expect run_command("still walk 0:20.04")
+      == CommandResult { exit_code: 2, stderr: "scroll: the song ends at 0:20.00\n" }
+    expect run_command("still walk 5")
+      == CommandResult { exit_code: 2, stderr: "scroll: \"5\" isn't a time like 1:05\n" }
+  })
+}
