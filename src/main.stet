@@ -15,7 +15,7 @@ import ./timing
 // Paints a landscape that rolls past in time with a song.
 type Command =
   | plan(sheet: cli.File)                     // check a cue sheet, and print how to crank it
-  | paint(sheet: cli.File, folder: cli.File)  // save the strips in a folder
+  | paint(sheet: cli.File, folder: cli.File)  // save the animation and the strips in a folder
   | still(sheet: cli.File, time: Text)        // print the picture at a time such as 1:05, as SVG
 
 Command is cli.Cli
@@ -23,10 +23,11 @@ Command is cli.Cli
 fn load(file: cli.File) -> Scene { scene.compose(sheet.read(io.read_text(file.path()))) }
 
 // The files that `paint` saves.
-type Picture = sky | strip(Layer)
+type Picture = animation | sky | strip(Layer)
 
 fn Picture.path(self, folder: Path) -> Path {
   match self {
+    :animation => "{folder}/scroll.svg"
     :sky => "{folder}/sky.svg"
     :strip(layer) => "{folder}/strip-{Int(layer) + 1}-{layer.name}.svg"
   }
@@ -34,6 +35,7 @@ fn Picture.path(self, folder: Path) -> Path {
 
 fn Picture.draw(self, landscape: Scene) -> Text {
   match self {
+    :animation => show.animation(landscape)
     :sky => strips.backdrop(landscape)
     :strip(layer) => strips.strip(landscape, landscape.grounds[Int(layer)])
   }
@@ -46,7 +48,7 @@ fn paint(file: cli.File, folder: Path) {
   claim before io.save(_, _, _) { load returned _ }
 
   landscape = load(file)
-  var pictures: List<Picture> = [:sky]
+  var pictures: List<Picture> = [:animation, :sky]
   for layer in Layer.all { pictures.push(:strip(layer)) }
 
   io.make_folders(folder)

@@ -77,10 +77,12 @@ test "a landmark that another would cover is named" with scenarios {
   })
 }
 
-test "paint saves the sky and each strip, with its timings" with scenarios {
+test "paint saves the animation, the sky and each strip, with its timings" with scenarios {
   with_tool(() => {
     expect run_command("paint walk out") == CommandResult {}
-    for name in ["sky", "strip-1-peaks", "strip-3-middle", "strip-5-road", "strip-6-verge"] {
+    for name in [
+      "scroll", "sky", "strip-1-peaks", "strip-3-middle", "strip-5-road", "strip-6-verge",
+    ] {
       expect (read_file("out/{name}.svg") else "").ends_with("</svg>\n")
     }
 
@@ -113,7 +115,7 @@ test "paint saves nothing for a song that's refused, or over its own sheet" with
 test "still prints one frame, with the words that go with it" with scenarios {
   with_tool(() => {
     picture = run_command("still walk 0:05").stdout
-    expect picture.contains("<g id='near' transform='translate(-220.0000)'>")
+    expect picture.contains("<g id='near'><g transform='translate(-220)'>")
     expect picture.contains(">Down by the oak &amp; the ash</text>")
     expect run_command("still walk 0:04.96").stdout.contains(">A &lt;Short&gt; Walk</text>")
     expect run_command("still walk 0:20").stdout.contains(">The mill</text>")

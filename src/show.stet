@@ -35,22 +35,46 @@ fn lettering(words: Str) -> Html {
   "<text x='{window_middle}' y='{window_height + 36}' font-size='{size.to_fixed(1)}'>{words}</text>"
 }
 
-// The translation of a layer on this frame, with nothing rounded.
-fn offset(scene: Scene, layer: Layer, frame: Frame) -> Text {
-  shift = layer.shift(scene.crank.positions[frame])
-  "-{shift / 10_000}.{(shift % 10_000).zero_pad(4)}"
+// What a document shows: one frame, or the whole song.
+type Showing = still(Frame) | animated
+type Transform = translate | rotate
+type FourPlaces = Decimal(4)
+
+// The numbers of an SVG transform, in ten-thousandths so that nothing is rounded.
+fn decimals(numbers: [Int]) -> Text {
+  texts = numbers.map(it => FourPlaces.units(it).text().without_trailing_zeros())
+  texts.join(" ")
 }
 
-fn leg_angle(scene: Scene, side: Int, frame: Frame) -> Text {
-  "{side * walker.swing(scene.crank, frame)} 0 {walker.hip_height}"
+// A group that has the transform `numbers_at(frame)` on each frame. An animation has a value for
+// every frame, evenly spaced in time, and a viewer that can't animate shows the first.
+fn moving(
+  scene: Scene,
+  showing: Showing,
+  kind: Transform,
+  content: Html,
+  numbers_at: fn(Frame) -> List<Int>,
+) -> Html {
+  if showing is :still(frame) {
+    return "<g transform='{kind.name}({decimals(numbers_at(frame))})'>\n{content}</g>"
+  }
+
+  // Html takes no data in `values`. These are only digits, which need no escaping.
+  values = List.filled_by(scene.song.length + 1, frame => decimals(numbers_at(frame))).join(";")
+  motion = markup.any_html(
+    "<animateTransform attributeName='transform' type='{kind.name}' fill='freeze' "
+      + "dur='{timing.millis(scene.song.length)}ms' values='{values}'/>"
+  )
+
+  "<g transform='{kind.name}({decimals(numbers_at(0))})'>{motion}\n{content}</g>"
 }
 
-fn traveler(scene: Scene, frame: Frame) -> Html {
+fn traveler(scene: Scene, showing: Showing) -> Html {
   var legs = List<Html>()
   for side in [-1, 1] {
-    legs.push(
-      "<g transform='rotate({leg_angle(scene, side, frame)})'>{svg.shapes(walker.leg().shapes)}</g>\n"
-    )
+    legs.push(moving(scene, showing, :rotate, svg.shapes(walker.leg().shapes), frame => {
+      [side * walker.swing(scene.crank, frame) * 10_000, 0, walker.hip_height * 10_000]
+    }))
   }
 
   """
@@ -60,14 +84,16 @@ fn traveler(scene: Scene, frame: Frame) -> Html {
     """
 }
 
-fn window(scene: Scene, frame: Frame, words: Html) -> Text {
+fn window(scene: Scene, showing: Showing, words: Html) -> Text {
   var parts = List<Html>()
   for ground in scene.grounds {
     layer = ground.layer
-    parts.push(
-      "<g id='{layer.name}' transform='translate({offset(scene, layer, frame)})'>\n{svg.layer(scene, ground)}</g>\n"
-    )
-    if layer is :road { parts.push(traveler(scene, frame)) }
+    strip = moving(scene, showing, :translate, svg.layer(scene, ground), frame => {
+      [-layer.shift(scene.crank.positions[frame])]
+    })
+
+    parts.push("<g id='{layer.name}'>{strip}</g>\n")
+    if layer is :road { parts.push(traveler(scene, showing)) }
   }
 
   body: Html = """
@@ -86,5 +112,24 @@ pub fn still(scene: Scene, frame: Frame) -> Text {
 
   all = captions(scene.song)
   caption = all.last_where(it => it.from <= frame) else panic("a caption starts on frame 0")
-  window(scene, frame, lettering(caption.words))
+  window(scene, :still(frame), lettering(caption.words))
+}
+
+// Shows its parent from one frame until another, or for good. Html takes no data in `begin` or
+// `end`, so this is written out, from digits alone.
+fn shown(from: Frame, until: Frame?) -> Html {
+  end = if until is some(frame) { " end='{timing.millis(frame)}ms'" } else { "" }
+  markup.any_html("<set attributeName='display' to='inline' begin='{timing.millis(from)}ms'{end}/>")
+}
+
+// Plays the song once, from when the file is opened, and stays on the last frame.
+pub fn animation(scene: Scene) -> Text {
+  var words = List<Html>()
+  all = captions(scene.song)
+  for index, caption in all {
+    cue = shown(caption.from, all.get(index + 1)?.from)
+    words.push("<g display='none'>{cue}{lettering(caption.words)}</g>\n")
+  }
+
+  window(scene, :animated, "{words}")
 }

@@ -14,32 +14,26 @@ pub fn parse(text: Str) -> Frame? {
 
   minutes = try u16.of(try minute_digits.parse_digits(10))
   seconds = try u8.of(try second_digits.parse_digits(10))
-  millis = try u16.of(try fraction.pad_end(3, '0').parse_digits(10))
+  thousandths = try u16.of(try fraction.pad_end(3, '0').parse_digits(10))
   if seconds >= 60 { return none }
 
-  total = (Int(minutes) * 60 + seconds) * 1000 + millis
+  total = (Int(minutes) * 60 + seconds) * 1000 + thousandths
   Frame.of((total * frames_per_second + 500) / 1000)
 }
 
-// A frame lasts a whole number of hundredths of a second, so the two texts below are exact.
-fn hundredths(frame: Frame) -> Int { frame * 100 / frames_per_second }
+// A frame lasts a whole number of hundredths of a second, so neither of these rounds.
+pub fn millis(frame: Frame) -> Int { frame * 1000 / frames_per_second }
 
 // Writes a time as 1:05.52.
 pub fn clock(frame: Frame) -> Text {
-  time = hundredths(frame)
+  time = millis(frame) / 10
   "{time / 6000}:{(time / 100 % 60).zero_pad(2)}.{(time % 100).zero_pad(2)}"
-}
-
-// Writes a time as 65.52.
-pub fn seconds(frame: Frame) -> Text {
-  time = hundredths(frame)
-  "{time / 100}.{(time % 100).zero_pad(2)}"
 }
 
 test "a time goes to its nearest frame" {
   expect parse("0:00") == 0 and parse("1:05") == 1625 and parse("120:00") == max_frames
   expect parse("0:00.019") == 0 and parse("0:00.02") == 1 and parse("0:12.5") == 313
-  expect clock(1638) == "1:05.52" and seconds(1638) == "65.52"
+  expect clock(1638) == "1:05.52" and millis(1638) == 65_520
 }
 
 test "anything else isn't a time" {

@@ -1,0 +1,138 @@
+// These tests read the SVG as a viewer would, and check the rules on what they find in it.
+import random
+import ./scene
+import ./sheet
+import ./song { Sight }
+import ./strips
+
+fn between(text: Str, open: Str, close: Str) -> Str {
+  (_, some(rest)) = text.cut_text(open) else panic("there's no {open}")
+  rest.cut_text(close).0
+}
+
+fn number(text: Str) -> F64 { text.to_float() else panic("{text} isn't a number") }
+
+// A box around one shape, on its strip. `owner` is the name of its landmark, if it has one.
+type Outline { owner: Text, left: F64, right: F64, top: F64, bottom: F64 }
+
+fn outlines_in(line: Str) -> List<Outline> {
+  owner = if line.contains("<title>") { between(line, "<title>", "<") } else { "" }
+  foot = between(line, "translate(", ")").words().map(it => number(it))
+  scale = number(between(line, "scale(", " "))
+  var found = List<Outline>()
+  for tag in line.split('<') {
+    var xs = List<F64>(), ys = List<F64>()
+    if tag.starts_with("path ") {
+      for pair in between(tag, "d='M", "z").words() {
+        xs.push(number(pair.cut(',').0))
+        ys.push(number(pair.cut(',').1 else ""))
+      }
+    } else if tag.starts_with("ellipse ") {
+      for side in [-1.0, 1.0] {
+        xs.push(number(between(tag, "cx='", "'")) + side * number(between(tag, "rx='", "'")))
+        ys.push(number(between(tag, "cy='", "'")) + side * number(between(tag, "ry='", "'")))
+      }
+    } else {
+      continue
+    }
+
+    xs.sort_by(it => it)
+    ys.sort_by(it => it)
+    found.push(Outline {
+      owner,
+      left: foot[0] + scale * xs[0],
+      right: foot[0] + scale * xs[xs.size - 1],
+      top: foot[1] - scale * ys[ys.size - 1],
+      bottom: foot[1] - scale * ys[0],
+    })
+  }
+
+  found
+}
+
+type Seen { name: Text, offsets: List<F64>, outlines: List<Outline> }
+
+// Returns the layers in the order that they're painted.
+fn watch(document: Str) -> List<Seen> {
+  var seen = List<Seen>()
+  for line in document.lines() {
+    if line.starts_with("<g id='") and line.contains("type='translate'") {
+      offsets = between(line, "values='", "'").split(';').map(it => number(it))
+      seen.push(Seen { name: between(line, "id='", "'"), offsets, outlines: [] })
+    } else if line.starts_with("<g transform='translate(") or line.starts_with("<g class=") {
+      seen[seen.size - 1].outlines.append(outlines_in(line))
+    }
+  }
+
+  seen
+}
+
+fn random_scene(seed: Int) -> Scene {
+  var rng = random.new(seed), paces = 0
+  var text = "length 0:30\nseed {seed}\nforest 0 to 30\ntown 30 to 50\npause 0:11 to 0:12\n"
+  for cue in 1..=4 {
+    paces += rng.between(13, 20)
+    layer = ["far", "middle", "near"][rng.below(3)]
+    sight = Sight.all[rng.below(Sight.all.size)]
+    text.add("cue {timing.clock(cue * 170 + rng.below(9))} {paces} {layer} {sight.name} L{cue}\n")
+  }
+
+  scene.compose(sheet.read(text))
+}
+
+test "on its cue, each landmark is centered with nothing in front of it" {
+  landscape = random_scene(each(0..12))
+  seen = watch(animation(landscape))
+  for landmark in landscape.song.landmarks {
+    depth = seen.find_where(it => it.name == landmark.layer.name) else panic("a layer is missing")
+    offset = seen[depth].offsets[landmark.frame]
+    own = seen[depth].outlines.filter(it => it.owner == landmark.name)
+    left = (own.min_by(it => it.left)?.left else 0.0) + offset
+    right = (own.max_by(it => it.right)?.right else 0.0) + offset
+    top = own.min_by(it => it.top)?.top else 0.0
+    bottom = own.max_by(it => it.bottom)?.bottom else 0.0
+    expect (left + right).is_near(960.0, 1e-9) and top > 0.0
+
+    for front in seen[depth..] {
+      slide = front.offsets[landmark.frame]
+      expect front.outlines.size > 20
+      expect front.outlines.all(it => {
+        it.owner == landmark.name
+          or min(it.right + slide - left, right - it.left - slide) < 1e-9
+          or min(it.bottom - top, bottom - it.top) < 1e-9
+      })
+    }
+  }
+}
+
+test "from each frame to the next, all the layers rest or each outruns the one behind" {
+  document = animation(random_scene(each(0..3)))
+  seen = watch(document)
+  expect seen.size == 6 and seen.all(it => it.offsets.size == 751)
+  expect document.count("dur='30000ms'") == 8
+  for frame in 0..750 {
+    moves = seen.map(it => it.offsets[frame] - it.offsets[frame + 1])
+    if 275 <= frame < 300 or frame == 749 {
+      expect moves.all(it => it == 0.0)
+    } else {
+      expect moves[0] > 0.0 and 5.all_below(i => moves[i] < moves[i + 1])
+    }
+  }
+}
+
+test "each strip has the same picture as its layer of the animation" {
+  landscape = random_scene(1)
+  document = animation(landscape)
+  for ground in landscape.grounds {
+    picture = between(strips.strip(landscape, ground), "</title>\n", "<rect y='540'")
+    expect picture.size > 1000 and document.contains(picture)
+  }
+}
+
+test "each caption lasts until the next, and cues on one frame share theirs" {
+  cues = "cue 0:05 9 far mill A | Hey\ncue 0:05 9 near well B\ncue 0:12.4 25 far oak C"
+  document = animation(scene.compose(sheet.read("title T\nlength 0:20\n{cues}")))
+  expect between(between(document, "begin='0ms' end='5000ms'/>", "</g>"), ">", "<") == "T"
+  expect between(between(document, "begin='5000ms' end='12400ms'/>", "</g>"), ">", "<") == "Hey / B"
+  expect between(between(document, "begin='12400ms'/>", "</g>"), ">", "<") == "C"
+}
