@@ -20,10 +20,10 @@ pub type Ground {
 
 fn ease(t: F64) -> F64 { t * t * (3.0 - 2.0 * t) }
 
-// A line that wanders between 0 and 1, with a turn at every `period` samples.
+// A line that wanders between 0 and 1, and turns at every `period` samples, high and low in turn.
 fn wander(seed: u64, count: Size, period: Int, is_jagged: Bool) -> List<F64> {
   var rng = random.new(seed)
-  turns = List.filled_by(count / period + 2, i => (F64(i % 2) + 2.0 * rng.float()) / 3.0)
+  turns = List.filled_by(count / period + 2, i => (F64(i % 2) + rng.float()) / 2.0)
   List.filled_by(count, i => {
     part = F64(i % period) / F64(period)
     blend = if is_jagged { part } else { ease(part) }
@@ -33,8 +33,8 @@ fn wander(seed: u64, count: Size, period: Int, is_jagged: Bool) -> List<F64> {
 
 fn hills(layer: Layer, edit rng: random.Rng, count: Size) -> List<F64> {
   is_jagged = layer is :peaks
-  broad = wander(rng.next(), count, if is_jagged { 6 } else { 12 }, is_jagged)
-  fine = wander(rng.next(), count, if is_jagged { 2 } else { 7 }, is_jagged)
+  broad = wander(rng.next(), count, if is_jagged { 5 } else { 11 }, is_jagged)
+  fine = wander(rng.next(), count, if is_jagged { 3 } else { 7 }, is_jagged)
   rise = F64(layer.valley - layer.crest)
   List.filled_by(count, i => F64(layer.valley) - rise * (0.85 * broad[i] + 0.15 * fine[i]))
 }

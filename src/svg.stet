@@ -121,7 +121,8 @@ fn land(ground: Ground) -> Html {
   }
 
   sea = Tint { rgb: 0xc4dadc, percent: (Layer.road.gear - layer.gear) * 2 }.color(:sea)
-  for span in ground.waters { parts.push(bay(span, layer.waterline, 22, sea)) }
+  flare = if layer is :peaks { 70 } else { 22 }
+  for span in ground.waters { parts.push(bay(span, layer.waterline, flare, sea)) }
   if layer is :road {
     outline = "M0 {layers.track_top}H{ground.width()}V{layers.track_bottom}H0z"
     parts.push("<path fill='{tint.color(:track)}' d='{outline}'/>\n")
