@@ -50,7 +50,14 @@ fn outlines_in(line: Str) -> List<Outline> {
   found
 }
 
-type Seen { name: Text, offsets: List<F64>, outlines: List<Outline> }
+// The y of the highest point of a line of hills, which is drawn as curves of two points each.
+fn hilltop(line: Str) -> F64 {
+  curves = between(line, "Q", "V").split('Q').map(curve => curve.words().map(it => number(it)))
+  ys = curves.map(it => min(it[1], it[3])).sorted_by(it => it)
+  ys[0]
+}
+
+type Seen { name: Text, offsets: List<F64>, outlines: List<Outline>, hilltop: F64 = 0.0 }
 
 // Returns the layers in the order that they're painted.
 fn watch(document: Str) -> List<Seen> {
@@ -59,6 +66,8 @@ fn watch(document: Str) -> List<Seen> {
     if line.starts_with("<g id='") and line.contains("type='translate'") {
       offsets = between(line, "values='", "'").split(';').map(it => number(it))
       seen.push(Seen { name: between(line, "id='", "'"), offsets, outlines: [] })
+    } else if line.starts_with("<path fill='url(") and line.contains("Q") {
+      seen[seen.size - 1].hilltop = hilltop(line)
     } else if line.starts_with("<g transform='translate(") or line.starts_with("<g class=") {
       seen[seen.size - 1].outlines.append(outlines_in(line))
     }
@@ -92,6 +101,7 @@ test "on its cue, each landmark is centered with nothing in front of it" {
     top = own.min_by(it => it.top)?.top else 0.0
     bottom = own.max_by(it => it.bottom)?.bottom else 0.0
     expect (left + right).is_near(960.0, 1e-9) and top > 0.0
+    expect seen[depth + 1..].all(front => front.hilltop > bottom)
 
     for front in seen[depth..] {
       slide = front.offsets[landmark.frame]
@@ -135,4 +145,42 @@ test "each caption lasts until the next, and cues on one frame share theirs" {
   expect between(between(document, "begin='0ms' end='5000ms'/>", "</g>"), ">", "<") == "T"
   expect between(between(document, "begin='5000ms' end='12400ms'/>", "</g>"), ">", "<") == "Hey / B"
   expect between(between(document, "begin='12400ms'/>", "</g>"), ">", "<") == "C"
+}
+
+// Few values, so that cues, pauses and stretches often meet each other and the song's ends.
+fn odd_sheet(edit rng: random.Rng) -> Text {
+  length = [1, 2, 60, 300][rng.below(4)]
+  var text = "length {timing.clock(length)}\nseed {rng.below(99)}\ntop-speed {rng.between(1, 20)}\n"
+  for _ in 0..rng.below(3) {
+    layer = ["far", "middle", "near"][rng.below(3)]
+    sight = Sight.all[rng.below(Sight.all.size)].name
+    text.add("cue {timing.clock(length * rng.below(4) / 3)} {rng.below(3) * 6} {layer} {sight} A\n")
+  }
+
+  if rng.below(3) == 0 {
+    text.add("pause {timing.clock(rng.below(length))} to {timing.clock(length)}\n")
+  }
+
+  var paces = rng.below(2)
+  for _ in 0..rng.below(5) {
+    to = paces + [1, 11, 60, 900][rng.below(4)]
+    text.add("{["meadow", "forest", "town", "shore"][rng.below(4)]} {paces} to {to}\n")
+    paces = to
+  }
+
+  text
+}
+
+test "an odd song is painted or refused, with no panic" {
+  var rng = random.new(each(0..8)), painted = 0
+  for _ in 0..25 {
+    song = sheet.read(odd_sheet(edit rng))
+    landscape = scene.compose(song) catch _ { continue }
+    expect watch(animation(landscape)).all(it => it.offsets.size == song.length + 1)
+    expect still(landscape, song.length).ends_with("</svg>\n")
+    for ground in landscape.grounds { expect strips.strip(landscape, ground).ends_with("</svg>\n") }
+    painted += 1
+  }
+
+  expect painted >= 5
 }

@@ -26,6 +26,17 @@ printf 'length 0:20\ncue 0:05 100 near oak The oak\n' > rush
 expect_exit 1 "$PROGRAM" plan rush
 expect_text err '"The oak" (0:05.00, pace 100) needs too much speed'
 
+expect_exit 1 "$PROGRAM" paint rush refused
+[ ! -e refused ] || { echo "a song that was refused made a folder"; exit 1; }
+
+expect_exit 0 "$PROGRAM" paint walk first
+expect_exit 0 "$PROGRAM" paint walk second/deeper
+diff -r first second/deeper
+expect_text first/scroll.svg animateTransform
+
+expect_exit 0 "$PROGRAM" still walk 0:05
+expect_text out 'The oak'
+
 expect_exit 2 "$PROGRAM" plan missing
 expect_text err 'no such file or folder'
 
