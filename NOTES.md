@@ -19,3 +19,21 @@
 5. A cue that can't be met is reported by name, and nothing is saved. A song that can be cranked is
    never refused for its speed.
 6. The strips show the same landscape as the animation, and the same sheet always paints it again.
+
+## Other rules that a user would notice
+- The scroll starts at pace 0, and is at rest on the first frame and the last.
+- After the last cue it keeps its pace until the song ends. A pause to the end holds that landmark.
+  With no pace to keep, it strolls.
+- A cue may fall in a pause, and pauses may overlap. Stretches may not.
+- Cues are judged in order of time. One that's refused is left out when the later ones are judged.
+- Mistakes in the sheet are reported first, then the cranking, and then landmarks that cover others.
+- Cover is judged by the box around each picture, so two that only nearly touch may be refused.
+- A stretch that starts at pace 0 runs to the strip's left edge. The last stretch runs to the right
+  edge if the journey ends in it.
+- A ship or a bridge on dry land gets a pond. Any other landmark on the shore gets an island.
+- A caption is the cue's line, or else its name. It appears on the cue and stays until the next.
+- The road's strip is marked with every cue and pause, and the others with their own landmarks.
+- `paint` replaces its eight files one at a time, and leaves the rest of the folder alone. After a
+  full disk or a crash, some may be from the run before.
+- The spec gives no limits. A song may last two hours and a distance may be a million paces, so
+  that a typing slip can't use up the memory.
