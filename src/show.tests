@@ -2,8 +2,9 @@
 import random
 import ./scene
 import ./sheet
-import ./song { Sight }
+import ./song { Landmark, Sight }
 import ./strips
+import ./viewer { Shape, are_equal, box_of }
 
 fn between(text: Str, open: Str, close: Str) -> Str {
   (_, some(rest)) = text.cut_text(open) else panic("there's no {open}")
@@ -113,6 +114,28 @@ test "on its cue, each landmark is centered with nothing in front of it" {
       })
     }
   }
+}
+
+// Rules 1 and 2, for the picture on a landmark's cue. Whatever is painted after it counts as cover,
+// be it a prop, a hill, the sea, the walker or a caption's band.
+fn expect_in_full_view(shapes: [Shape], landmark: Landmark) {
+  first = shapes.find_where(it => it.title == landmark.name) else panic("a landmark is missing")
+  own = shapes.filter(it => it.title == landmark.name)
+  box = box_of(own)
+  expect are_equal(box.left + box.right, 960.0) and 0.0 < box.top and not box.is_empty()
+  expect own.all(it => it.group == landmark.layer.name and it.clip.within(box) == box)
+  expect own.all(it => it.opacity == 1.0 and it.fill.starts_with("#"))
+
+  in_front = shapes[first..].filter(it => it.title != landmark.name)
+  expect in_front.filter(it => not it.box().within(box).is_empty()).map(it => it.group) == []
+  expect ["road", "walker", "verge"].all(name => in_front.any(it => it.group == name))
+}
+
+test "the still of a cue has its landmark in full view, in any country" {
+  country = each("meadow", "forest", "town", "shore")
+  cue = "cue 0:05 10 {each("far", "middle", "near")} {each("church", "ship")} A"
+  landscape = scene.compose(sheet.read("length 0:06\n{country} 0 to 99\n{cue}"))
+  expect_in_full_view(viewer.open(still(landscape, 125)).shapes(), landscape.song.landmarks[0])
 }
 
 test "from each frame to the next, all the layers rest or each outruns the one behind" {

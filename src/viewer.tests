@@ -1,0 +1,290 @@
+// A small SVG viewer, which tells a test what a document shows, and where.
+//
+// It's written from the SVG standard, and shares nothing with the code that draws. It panics at any
+// element or attribute that it doesn't know, so that nothing can change the picture unseen.
+import html
+import math { tau }
+
+pub data Point { x: F64, y: F64 }
+pub data Box { left: F64, right: F64, top: F64, bottom: F64 }
+
+// Far less than a ten-thousandth of a pixel, which is the program's finest step.
+const rounding = 1e-9
+
+pub fn are_equal(a: F64, b: F64) -> Bool { a.is_near(b, rounding) }
+
+pub fn box_around(points: [Point]) -> Box {
+  var box = Box { left: points[0].x, right: points[0].x, top: points[0].y, bottom: points[0].y }
+  for it in points {
+    box.left = min(box.left, it.x)
+    box.right = max(box.right, it.x)
+    box.top = min(box.top, it.y)
+    box.bottom = max(box.bottom, it.y)
+  }
+
+  box
+}
+
+// The part that's in both boxes, which is empty if they only touch.
+pub fn Box.within(self, other: Box) -> Box {
+  Box {
+    left: max(@left, other.left),
+    right: min(@right, other.right),
+    top: max(@top, other.top),
+    bottom: min(@bottom, other.bottom),
+  }
+}
+
+pub fn Box.is_empty(self) -> Bool { min(@right - @left, @bottom - @top) < rounding }
+
+// An affine transform, with the standard's names for its six numbers.
+pub data Matrix {
+  a: F64 = 1.0,
+  b: F64 = 0.0,
+  c: F64 = 0.0,
+  d: F64 = 1.0,
+  e: F64 = 0.0,
+  f: F64 = 0.0,
+}
+
+fn Matrix.apply(self, it: Point) -> Point {
+  Point { x: @a * it.x + @c * it.y + @e, y: @b * it.x + @d * it.y + @f }
+}
+
+fn Matrix.times(self, inner: Matrix) -> Matrix {
+  origin = @apply(Point { x: inner.e, y: inner.f })
+  Matrix {
+    a: @a * inner.a + @c * inner.b,
+    b: @b * inner.a + @d * inner.b,
+    c: @a * inner.c + @c * inner.d,
+    d: @b * inner.c + @d * inner.d,
+    e: origin.x,
+    f: origin.y,
+  }
+}
+
+fn transform(kind: Str, values: [F64]) -> Matrix {
+  match (kind, values) {
+    ("translate", [e]) => Matrix { e }
+    ("translate", [e, f]) => Matrix { e, f }
+    ("scale", [a, d]) => Matrix { a, d }
+    ("rotate", [degrees, e, f]) => {
+      angle = degrees.to_radians()
+      turn = Matrix { a: angle.cos(), b: angle.sin(), c: -angle.sin(), d: angle.cos(), e, f }
+      turn.times(Matrix { e: -e, f: -f })
+    }
+    else => panic("the viewer doesn't know the transform {kind} {values}")
+  }
+}
+
+fn number(text: Str) -> F64 { text.to_float() else panic("{text} isn't a number") }
+fn numbers(text: Str) -> List<F64> { text.replace(",", " ").words().map(it => number(it)) }
+
+fn transforms(text: Str) -> Matrix {
+  var matrix = Matrix {}
+  for call in text.split(')') {
+    if call.cut('(') is (kind, some(values)) {
+      matrix = matrix.times(transform(kind.trim(), numbers(values)))
+    }
+  }
+
+  matrix
+}
+
+const path_commands = ascii_set_where(c => c.is_letter())
+
+// The corners of a path, with four straight lines for each curve.
+fn trace_path(data: Str) -> List<Point> {
+  var points = List<Point>(), pen = Point { x: 0.0, y: 0.0 }, control = pen
+  arguments = data.split_in(path_commands)
+  for index, command in data.bytes.filter(c => c.is_letter()) {
+    values = numbers(arguments[index + 1])
+    from = pen
+    match (command, values[..]) {
+      ('M', _) if index == 0 => for pair in values.chunks(2) {
+        points.push(Point { x: pair[0], y: pair[1] })
+      }
+      ('L', [x, y]) => points.push(Point { x, y })
+      ('H', [x]) => points.push(Point { ..from, x })
+      ('V', [y]) => points.push(Point { ..from, y })
+      ('Q', [via_x, via_y, x, y]) => {
+        control = Point { x: via_x, y: via_y }
+        points.append(curve(from, control, Point { x, y }))
+      }
+      ('q', [via_x, via_y, x, y]) => {
+        control = Point { x: from.x + via_x, y: from.y + via_y }
+        points.append(curve(from, control, Point { x: from.x + x, y: from.y + y }))
+      }
+      ('t', [x, y]) => {
+        control = Point { x: 2.0 * from.x - control.x, y: 2.0 * from.y - control.y }
+        points.append(curve(from, control, Point { x: from.x + x, y: from.y + y }))
+      }
+      ('z', []) => {}
+      else => panic("the viewer doesn't know the path command {Char(command)} {values}")
+    }
+
+    pen = points[points.size - 1]
+    if command is not ('Q' | 'q' | 't') { control = pen }
+  }
+
+  points
+}
+
+fn curve(from: Point, via: Point, to: Point) -> List<Point> {
+  [0.25, 0.5, 0.75, 1.0].map(t => {
+    s = 1.0 - t
+    Point {
+      x: s * s * from.x + 2.0 * s * t * via.x + t * t * to.x,
+      y: s * s * from.y + 2.0 * s * t * via.y + t * t * to.y,
+    }
+  })
+}
+
+fn oval(x: F64, y: F64, half_width: F64, half_height: F64) -> List<Point> {
+  List.filled_by(8, i => {
+    angle = tau * F64(i) / 8.0
+    Point { x: x + half_width * angle.cos(), y: y + half_height * angle.sin() }
+  })
+}
+
+fn rectangle(x: F64, y: F64, width: F64, height: F64) -> List<Point> {
+  right = x + width
+  bottom = y + height
+  [Point { x, y }, Point { x: right, y }, Point { x: right, y: bottom }, Point { x, y: bottom }]
+}
+
+fn value(tag: html.Tag, name: Str) -> F64 { number(tag.get(name) else "0") }
+
+fn outline_of(tag: html.Tag) -> List<Point> {
+  x = value(tag, "x") + value(tag, "cx") + value(tag, "dx")
+  y = value(tag, "y") + value(tag, "cy")
+  match tag.name {
+    "path" => trace_path(tag.get("d") else "")
+    "ellipse" => oval(x, y, value(tag, "rx"), value(tag, "ry"))
+    "circle" => oval(x, y, value(tag, "r"), value(tag, "r"))
+    "rect" | "svg" => rectangle(x, y, value(tag, "width"), value(tag, "height"))
+    "text" => [Point { x, y }]
+    else => []
+  }
+}
+
+// The tokenizer gives every name in lowercase.
+table known_attributes(element: Str) -> Str {
+  "svg"            => "xmlns viewbox width height font-family"
+  "g"              => "id class transform fill font-size font-style text-anchor"
+  "path"           => "d fill stroke"
+  "ellipse"        => "cx cy rx ry fill opacity"
+  "circle"         => "cx cy r fill opacity"
+  "rect"           => "x y width height fill"
+  "text"           => "x y dx font-size"
+  "title"          => ""
+  "lineargradient" => "id gradientunits x2 y1 y2"
+  "stop"           => "offset stop-color"
+  else             => panic("the viewer doesn't know <{element}>")
+}
+
+pub type Element {
+  tag: html.Tag,
+  matrix: Matrix,
+  outline: Frozen<List<Point>>,
+  words: Text = "",
+  children: List<Element> = [],
+}
+
+fn read_element(take tag: html.Tag, edit tokens: html.Tokenizer) -> Element {
+  known = known_attributes(tag.name)
+  for (name, _) in tag.attributes {
+    if not known.words().has(name) { panic("the viewer doesn't know {name} in <{tag.name}>") }
+  }
+
+  matrix = transforms(tag.get("transform") else "")
+  outline = Frozen.of(outline_of(tag))
+  var element = Element { tag, matrix, outline }
+  if element.tag.is_self_closing { return element }
+  loop {
+    match tokens.next() {
+      some(:start(child)) => element.children.push(read_element(child, edit tokens))
+      some(:text(words)) => element.words.add(words)
+      some(:end(name)) if name == element.tag.name => return element
+      else => panic("<{element.tag.name}> isn't closed")
+    }
+  }
+}
+
+pub fn open(document: Str) -> Element {
+  var tokens = html.tokenizer(document)
+  some(:start(tag)) = tokens.next() else panic("the document doesn't start with a tag")
+  root = read_element(tag, edit tokens)
+  if not document[tokens.position..].is_blank() { panic("the document goes on after its end") }
+
+  page = root.page()
+  is_unscaled = root.tag.get("viewbox") == "0 0 {page.right} {page.bottom}"
+  if not is_unscaled { panic("the viewer only draws one unit to a pixel") }
+  root
+}
+
+pub fn Element.page(self) -> Box { box_around(@outline) }
+
+// Something that's painted, with what it inherits from the groups around it.
+pub data Shape {
+  group: Text = "",  // the id of the nearest group that has one
+  title: Text = "",  // the title of the nearest group that has one, as a landmark does
+  fill: Text = "",
+  opacity: F64 = 1.0,
+  words: Text = "",
+  matrix: Matrix = Matrix {},
+  clip: Box,
+  outline: Frozen<List<Point>>,  // before the matrix. Words have one point, where they're set.
+}
+
+// These three are measured on the page, and ignore the clip.
+pub fn Shape.points(self) -> List<Point> { @outline.map(it => @matrix.apply(it)) }
+pub fn Shape.box(self) -> Box { box_around(@points()) }
+pub fn box_of(shapes: [Shape]) -> Box { box_around(shapes.flat_map(it => it.points())) }
+
+fn Element.paint(self, inherited: Shape, edit shapes: List<Shape>) {
+  var shape = Shape { ..inherited, matrix: inherited.matrix.times(@matrix), outline: @outline }
+  if @tag.get("fill") is some(fill) { shape.fill = fill }
+  match @tag.name {
+    "svg" => shape.clip = shape.clip.within(shape.box())
+    "g" => {
+      if @tag.get("id") is some(id) { shape.group = id }
+      if @children.first_where(it => it.tag.name == "title") is some(title) {
+        shape.title = title.words
+      }
+    }
+    "title" | "lineargradient" => return
+    else => {
+      shapes.push(Shape { ..shape, words: @words, opacity: number(@tag.get("opacity") else "1") })
+      return
+    }
+  }
+
+  for child in @children { child.paint(shape, edit shapes) }
+}
+
+// All that the document shows, from the back to the front.
+pub fn Element.shapes(self) -> List<Shape> {
+  var shapes = List<Shape>()
+  @paint(Shape { clip: @page(), outline: @outline }, edit shapes)
+  shapes
+}
+
+pub fn sample(body: Str) -> Element {
+  open("<svg viewBox='0 0 99 50' width='99' height='50'>{body}</svg>")
+}
+
+test "the viewer follows transforms, curves and clips" {
+  picture = sample("""
+    <g id='a' transform='translate(10 40) scale(2 -2)'><path d='M0,0 3,0 0,5z'/></g>
+    <svg width='20' height='9'><path d='M0 8q4 -8 8 0t8 0z'/></svg>
+    <g transform='rotate(90 1 1)'><rect x='1' y='1' width='4' height='2'/></g>
+    """)
+
+  [flag, wave, bar] = picture.shapes()[..] else panic("expected three shapes")
+  expect flag.group == "a"
+    and flag.box() == Box { left: 10.0, right: 16.0, top: 30.0, bottom: 40.0 }
+  expect wave.box() == Box { left: 0.0, right: 16.0, top: 4.0, bottom: 12.0 }
+  expect wave.clip == Box { left: 0.0, right: 20.0, top: 0.0, bottom: 9.0 }
+  expect are_equal(bar.box().left, -1.0) and are_equal(bar.box().bottom, 5.0)
+}
