@@ -1,4 +1,4 @@
-// A small SVG viewer, which tells a test what a document shows, and where.
+// A small SVG viewer, which tells a test what a document shows at any moment, and where.
 //
 // It's written from the SVG standard, and shares nothing with the code that draws. It panics at any
 // element or attribute that it doesn't know, so that nothing can change the picture unseen.
@@ -170,23 +170,26 @@ fn outline_of(tag: html.Tag) -> List<Point> {
 
 // The tokenizer gives every name in lowercase.
 table known_attributes(element: Str) -> Str {
-  "svg"            => "xmlns viewbox width height font-family"
-  "g"              => "id class transform fill font-size font-style text-anchor"
-  "path"           => "d fill stroke"
-  "ellipse"        => "cx cy rx ry fill opacity"
-  "circle"         => "cx cy r fill opacity"
-  "rect"           => "x y width height fill"
-  "text"           => "x y dx font-size"
-  "title"          => ""
-  "lineargradient" => "id gradientunits x2 y1 y2"
-  "stop"           => "offset stop-color"
-  else             => panic("the viewer doesn't know <{element}>")
+  "svg"              => "xmlns viewbox width height font-family"
+  "g"                => "id class transform fill font-size font-style text-anchor display"
+  "path"             => "d fill stroke"
+  "ellipse"          => "cx cy rx ry fill opacity"
+  "circle"           => "cx cy r fill opacity"
+  "rect"             => "x y width height fill"
+  "text"             => "x y dx font-size"
+  "title"            => ""
+  "lineargradient"   => "id gradientunits x2 y1 y2"
+  "stop"             => "offset stop-color"
+  "animatetransform" => "attributename type fill dur values"
+  "set"              => "attributename to begin end"
+  else               => panic("the viewer doesn't know <{element}>")
 }
 
 pub type Element {
   tag: html.Tag,
   matrix: Matrix,
   outline: Frozen<List<Point>>,
+  values: List<List<F64>>,  // what an animation runs through
   words: Text = "",
   children: List<Element> = [],
 }
@@ -199,7 +202,8 @@ fn read_element(take tag: html.Tag, edit tokens: html.Tokenizer) -> Element {
 
   matrix = transforms(tag.get("transform") else "")
   outline = Frozen.of(outline_of(tag))
-  var element = Element { tag, matrix, outline }
+  values = (tag.get("values") else "").split(';').map(it => numbers(it))
+  var element = Element { tag, matrix, outline, values }
   if element.tag.is_self_closing { return element }
   loop {
     match tokens.next() {
@@ -225,6 +229,42 @@ pub fn open(document: Str) -> Element {
 
 pub fn Element.page(self) -> Box { box_around(@outline) }
 
+fn Element.millis(self, name: Str) -> Int? {
+  text = try @tag.get(name)
+  text.strip_suffix("ms")?.to_int() else panic("the viewer doesn't know the time {text}")
+}
+
+// An animation's values are evenly spaced in time, and it moves steadily from each to the next.
+// Once it's over, it only has an effect if it's frozen.
+fn Element.animated_matrix(self, now: Int) -> Matrix? {
+  duration = @millis("dur") else panic("an animation has no duration")
+  if now >= duration and @tag.get("fill") != "freeze" { return none }
+  progress = min(now, duration) * (@values.size - 1)
+  from = @values[progress / duration]
+  to = @values[progress.ceil_div(duration)]
+  part = F64(progress % duration) / F64(duration)
+  values = List.filled_by(from.size, i => from[i] + (to[i] - from[i]) * part)
+  transform(@tag.get("type") else "translate", values)
+}
+
+// A group's own transform at this moment, or none if it isn't displayed.
+fn Element.matrix_at(self, now: Int) -> Matrix? {
+  var matrix = @matrix, is_displayed = @tag.get("display") != "none"
+  for child in @children {
+    match (child.tag.name[..], child.tag.get("attributename") else "") {
+      ("animatetransform", "transform") => matrix = child.animated_matrix(now) else matrix
+      ("set", "display") => {
+        is_active = (child.millis("begin") else 0) <= now < (child.millis("end") else now + 1)
+        if is_active { is_displayed = child.tag.get("to") != "none" }
+      }
+      (_, "") => {}
+      (_, name) => panic("the viewer can't animate {name}")
+    }
+  }
+
+  if is_displayed { matrix } else { none }
+}
+
 // Something that's painted, with what it inherits from the groups around it.
 pub data Shape {
   group: Text = "",  // the id of the nearest group that has one
@@ -237,13 +277,17 @@ pub data Shape {
   outline: Frozen<List<Point>>,  // before the matrix. Words have one point, where they're set.
 }
 
+// Props, landmarks and the walker are drawn with y running upward. Land and water aren't.
+pub fn Shape.is_flipped(self) -> Bool { @matrix.d < 0.0 }
+
 // These three are measured on the page, and ignore the clip.
 pub fn Shape.points(self) -> List<Point> { @outline.map(it => @matrix.apply(it)) }
 pub fn Shape.box(self) -> Box { box_around(@points()) }
 pub fn box_of(shapes: [Shape]) -> Box { box_around(shapes.flat_map(it => it.points())) }
 
-fn Element.paint(self, inherited: Shape, edit shapes: List<Shape>) {
-  var shape = Shape { ..inherited, matrix: inherited.matrix.times(@matrix), outline: @outline }
+fn Element.paint(self, now: Int, inherited: Shape, edit shapes: List<Shape>) {
+  matrix = @matrix_at(now) else return
+  var shape = Shape { ..inherited, matrix: inherited.matrix.times(matrix), outline: @outline }
   if @tag.get("fill") is some(fill) { shape.fill = fill }
   match @tag.name {
     "svg" => shape.clip = shape.clip.within(shape.box())
@@ -253,24 +297,49 @@ fn Element.paint(self, inherited: Shape, edit shapes: List<Shape>) {
         shape.title = title.words
       }
     }
-    "title" | "lineargradient" => return
+    "title" | "lineargradient" | "animatetransform" | "set" => return
     else => {
       shapes.push(Shape { ..shape, words: @words, opacity: number(@tag.get("opacity") else "1") })
       return
     }
   }
 
-  for child in @children { child.paint(shape, edit shapes) }
+  for child in @children { child.paint(now, shape, edit shapes) }
 }
 
-// All that the document shows, from the back to the front.
-pub fn Element.shapes(self) -> List<Shape> {
+// All that the document shows so many milliseconds after it's opened, from the back to the front.
+pub fn Element.shapes(self, now: Int = 0) -> List<Shape> {
   var shapes = List<Shape>()
-  @paint(Shape { clip: @page(), outline: @outline }, edit shapes)
+  @paint(now, Shape { clip: @page(), outline: @outline }, edit shapes)
   shapes
 }
 
-pub fn sample(body: Str) -> Element {
+// Leaves only the land of each layer, which is filled with a gradient. That's quick enough to draw
+// on every frame.
+pub fn Element.remove_all_but_land(edit self) {
+  for edit child in @children { child.remove_all_but_land() }
+  @children.retain(it => match it.tag.name {
+    "svg" | "g" => it.children.any(inner => inner.tag.name != "animatetransform")
+    "path" => (it.tag.get("fill") else "").starts_with("url(")
+    else => it.tag.name == "animatetransform"
+  })
+}
+
+// Whether two pictures have the same shapes in the same places.
+pub fn are_alike(a: [Shape], b: [Shape]) -> Bool {
+  a.size == b.size and a.size.all_below(i => {
+    (one, other) = (a[i].points(), b[i].points())
+    a[i].fill == b[i].fill
+      and a[i].opacity == b[i].opacity
+      and a[i].words == b[i].words
+      and one.size == other.size
+      and one.size.all_below(
+        j => are_equal(one[j].x, other[j].x) and are_equal(one[j].y, other[j].y)
+      )
+  })
+}
+
+fn sample(body: Str) -> Element {
   open("<svg viewBox='0 0 99 50' width='99' height='50'>{body}</svg>")
 }
 
@@ -287,4 +356,18 @@ test "the viewer follows transforms, curves and clips" {
   expect wave.box() == Box { left: 0.0, right: 16.0, top: 4.0, bottom: 12.0 }
   expect wave.clip == Box { left: 0.0, right: 20.0, top: 0.0, bottom: 9.0 }
   expect are_equal(bar.box().left, -1.0) and are_equal(bar.box().bottom, 5.0)
+}
+
+test "the viewer plays an animation, which snaps back at its end unless it's frozen" {
+  fill = each("freeze", "remove")
+  picture = sample("""
+    <g transform='translate(1)'><rect width='1' height='1'/>
+    <animateTransform attributeName='transform' type='translate' fill='{fill}' dur='80ms' values='0;4;6'/></g>
+    <g display='none'><set attributeName='display' to='inline' begin='10ms' end='60ms'/><text>A</text></g>
+    """)
+
+  last = if fill == "freeze" { 6.0 } else { 1.0 }
+  moments = [0, 10, 40, 60, 80, 999]
+  expect moments.map(now => picture.shapes(now)[0].box().left) == [0.0, 1.0, 4.0, 5.0, last, last]
+  expect moments.map(now => picture.shapes(now).count(it => it.words == "A")) == [0, 1, 1, 0, 0, 0]
 }

@@ -1,0 +1,61 @@
+// Songs for the tests of the pictures.
+import random
+import ./scene { Scene }
+import ./sheet
+import ./song { Sight }
+import ./timing
+
+pub fn scene_of(text: Str) -> Scene { scene.compose(sheet.read(text)) }
+
+// Thirty seconds, with four cues and a pause from frame 275 to 300.
+pub fn random_scene(seed: Int) -> Scene {
+  var rng = random.new(seed), paces = 0
+  var text = "length 0:30\nseed {seed}\npause 0:11 to 0:12\n"
+  text.add("forest 0 to 30\ntown 30 to 50\nshore 60 to 75\n")
+  for cue in 1..=4 {
+    paces += rng.between(13, 20)
+    layer = ["far", "middle", "near"][rng.below(3)]
+    sight = Sight.all[rng.below(Sight.all.size)]
+    text.add("cue {timing.clock(cue * 170 + rng.below(9))} {paces} {layer} {sight.name} L{cue}\n")
+  }
+
+  scene_of(text)
+}
+
+// Every picture in turn, on one layer and in one kind of country.
+pub fn parade(layer: Str, country: Str) -> Scene {
+  var text = "length 0:20\ntop-speed 20\n{country} 0 to 999\n"
+  for index, sight in Sight.all {
+    text.add(
+      "cue {timing.clock(50 + 30 * index)} {10 + 12 * index} {layer} {sight.name} {sight.name}\n"
+    )
+  }
+
+  scene_of(text)
+}
+
+// Few values, so that cues, pauses and stretches often meet each other and the song's ends.
+pub fn odd_sheet(edit rng: random.Rng) -> Text {
+  length = [1, 2, 60, 300][rng.below(4)]
+  var text = "length {timing.clock(length)}\nseed {rng.below(99)}\ntop-speed {rng.between(1, 20)}\n"
+  for cue in 0..rng.below(3) {
+    layer = ["far", "middle", "near"][rng.below(3)]
+    sight = Sight.all[rng.below(Sight.all.size)].name
+    text.add(
+      "cue {timing.clock(length * rng.below(4) / 3)} {rng.below(3) * 6} {layer} {sight} A{cue}\n"
+    )
+  }
+
+  if rng.below(3) == 0 {
+    text.add("pause {timing.clock(rng.below(length))} to {timing.clock(length)}\n")
+  }
+
+  var paces = rng.below(2)
+  for _ in 0..rng.below(5) {
+    to = paces + [1, 11, 60, 900][rng.below(4)]
+    text.add("{["meadow", "forest", "town", "shore"][rng.below(4)]} {paces} to {to}\n")
+    paces = to
+  }
+
+  text
+}
