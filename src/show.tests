@@ -109,6 +109,32 @@ test "a viewer that can't animate shows the first frame's landscape" {
   expect are_alike(viewer.open(lifeless).shapes(), viewer.open(still(landscape, 0)).shapes())
 }
 
+test "the walker keeps to the middle of the track, below every landmark, and swings her legs" {
+  player = viewer.open(animation(random_scene(0)))
+  var strides = List<F64>()
+  for frame in 250..=290 {
+    shapes = player.shapes(frame * frame_millis)
+    figure = shapes.filter(it => it.group == "walker" and it.opacity == 1.0)
+    box = box_of(figure)
+    expect 445.0 < box.left < 480.0 < box.right < 515.0 and box.top == 427.0
+    expect F64(layers.track_top) < box.bottom < F64(layers.track_bottom)
+    expect shapes.filter(it => it.title != "").all(it => it.box().bottom < box.top)
+    strides.push(box_of(figure.filter(it => it.box().bottom > 495.0)).right)
+  }
+
+  // The pause starts on frame 275.
+  expect strides[..25].any(it => it > 495.0) and strides[25..].all(it => are_equal(it, 488.0))
+}
+
+test "the sky and the land fill the window from the first frame to the last, and keep inside it" {
+  shapes = viewer.open(animation(random_scene(4))).shapes(each(0, 30_000))
+  window = viewer.Box { left: 0.0, right: 960.0, top: 0.0, bottom: 540.0 }
+  expect shapes[0].fill == "url(#sky)" and shapes[0].box() == window
+  expect shapes.all(it => it.group == "" or it.clip == window)
+  lands = shapes.filter(it => it.fill == "url(#{it.group}-land)")
+  expect lands.size == 6 and lands.all(it => it.contains(0.5, 539.5) and it.contains(959.5, 539.5))
+}
+
 test "each strip has the same picture as its layer of the animation" {
   landscape = random_scene(1)
   document = animation(landscape)

@@ -224,6 +224,11 @@ pub fn open(document: Str) -> Element {
   page = root.page()
   is_unscaled = root.tag.get("viewbox") == "0 0 {page.right} {page.bottom}"
   if not is_unscaled { panic("the viewer only draws one unit to a pixel") }
+  for link in document.split_text("fill='url(#")[1..] {
+    id = link.cut(')').0
+    if document.count("<linearGradient id='{id}'") != 1 { panic("{id} isn't just one gradient") }
+  }
+
   root
 }
 
@@ -280,10 +285,25 @@ pub data Shape {
 // Props, landmarks and the walker are drawn with y running upward. Land and water aren't.
 pub fn Shape.is_flipped(self) -> Bool { @matrix.d < 0.0 }
 
-// These three are measured on the page, and ignore the clip.
+// These four are measured on the page, and ignore the clip.
 pub fn Shape.points(self) -> List<Point> { @outline.map(it => @matrix.apply(it)) }
 pub fn Shape.box(self) -> Box { box_around(@points()) }
 pub fn box_of(shapes: [Shape]) -> Box { box_around(shapes.flat_map(it => it.points())) }
+
+// A point is inside if a ray from it crosses the outline an odd number of times.
+pub fn Shape.contains(self, x: F64, y: F64) -> Bool {
+  points = @points()
+  var is_inside = false
+  for index, from in points {
+    to = points[(index + 1) % points.size]
+    if (from.y > y) != (to.y > y)
+        and x < from.x + (to.x - from.x) * (y - from.y) / (to.y - from.y) {
+      is_inside = not is_inside
+    }
+  }
+
+  is_inside
+}
 
 fn Element.paint(self, now: Int, inherited: Shape, edit shapes: List<Shape>) {
   matrix = @matrix_at(now) else return
@@ -353,6 +373,7 @@ test "the viewer follows transforms, curves and clips" {
   [flag, wave, bar] = picture.shapes()[..] else panic("expected three shapes")
   expect flag.group == "a"
     and flag.box() == Box { left: 10.0, right: 16.0, top: 30.0, bottom: 40.0 }
+  expect flag.contains(11.0, 38.0) and not flag.contains(15.0, 32.0)
   expect wave.box() == Box { left: 0.0, right: 16.0, top: 4.0, bottom: 12.0 }
   expect wave.clip == Box { left: 0.0, right: 20.0, top: 0.0, bottom: 9.0 }
   expect are_equal(bar.box().left, -1.0) and are_equal(bar.box().bottom, 5.0)
