@@ -95,6 +95,26 @@ test "paint saves the animation, the sky and each strip, with its timings" with 
   })
 }
 
+test "paint saves each picture under its own name, replaces old ones and leaves the rest"
+    with scenarios {
+  landscape = scene.compose(sheet.read(walk))
+  with_tool(() => {
+    scenarios.write_file("scroll.svg", "an older scroll")
+    scenarios.write_file("notes.svg", "the singer's own")
+    expect run_command("paint walk .") == CommandResult {}
+    expect read_file("scroll.svg") == show.animation(landscape)
+    expect read_file("sky.svg") == strips.backdrop(landscape)
+    for index, name in ["1-peaks", "2-far", "3-middle", "4-near", "5-road", "6-verge"] {
+      picture = read_file("strip-{name}.svg") else ""
+      expect picture == strips.strip(landscape, landscape.grounds[index])
+      expect picture.contains("({name[2..]} strip)</title>")
+    }
+
+    expect read_file("notes.svg") == "the singer's own" and read_file("walk") == walk
+    expect run_command("still walk 0:16").stdout == show.still(landscape, 400)
+  })
+}
+
 test "paint saves nothing for a song that's refused, or over its own sheet" with scenarios {
   with_tool(() => {
     expect run_command("paint impossible out")

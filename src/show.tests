@@ -9,11 +9,6 @@ import ./viewer { Shape, are_alike, are_equal, box_of }
 
 const frame_millis = 40
 
-fn between(text: Str, open: Str, close: Str) -> Str {
-  (_, some(rest)) = text.cut_text(open) else panic("there's no {open}")
-  rest.cut_text(close).0
-}
-
 // Rules 1 and 2, for the picture on a landmark's cue. Whatever is painted after it counts as cover,
 // be it a prop, a hill, the sea, the walker or a caption's band. So does a prop on its own strip.
 fn expect_in_full_view(shapes: [Shape], landmark: Landmark) {
@@ -135,15 +130,6 @@ test "the sky and the land fill the window from the first frame to the last, and
   expect lands.size == 6 and lands.all(it => it.contains(0.5, 539.5) and it.contains(959.5, 539.5))
 }
 
-test "each strip has the same picture as its layer of the animation" {
-  landscape = random_scene(1)
-  document = animation(landscape)
-  for ground in landscape.grounds {
-    picture = between(strips.strip(landscape, ground), "</title>\n", "<rect y='540'")
-    expect picture.size > 1000 and document.contains(picture)
-  }
-}
-
 test "each caption lasts until the next, and cues on one frame share theirs" {
   cues = "cue 0:05 9 far mill A | Hey\ncue 0:05 9 near well B\ncue 0:12.4 25 far oak C"
   player = viewer.open(animation(scene_of("title T\nlength 0:20\n{cues}")))
@@ -167,7 +153,10 @@ test "an odd song is painted or refused, with no panic" {
     expect_layers_follow_crank(landscape)
     ending = viewer.open(animation(landscape)).shapes(song.length * frame_millis)
     expect are_alike(ending, viewer.open(still(landscape, song.length)).shapes())
-    for ground in landscape.grounds { expect strips.strip(landscape, ground).ends_with("</svg>\n") }
+    for ground in landscape.grounds {
+      expect viewer.open(strips.strip(landscape, ground)).page().right >= 960.0
+    }
+
     painted += 1
   }
 

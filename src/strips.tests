@@ -1,0 +1,95 @@
+// These tests hold each strip against the animation, as someone who builds the real scroll would.
+import ./samples { random_scene, scene_of }
+import ./show
+import ./viewer { Box, Matrix, Shape, are_alike, are_equal }
+
+fn between(text: Str, open: Str, close: Str) -> Str {
+  (_, some(rest)) = text.cut_text(open) else panic("there's no {open}")
+  rest.cut_text(close).0
+}
+
+test "each strip has the same picture as its layer of the animation" {
+  landscape = random_scene(1)
+  document = show.animation(landscape)
+  for ground in landscape.grounds {
+    picture = between(strip(landscape, ground), "</title>\n", "<rect y='540'")
+    expect picture.size > 1000 and document.contains(picture)
+  }
+}
+
+test "the sky is the animation's" {
+  landscape = random_scene(1)
+  picture = between(backdrop(landscape), "</title>\n", "</svg>")
+  expect picture.size > 300 and show.animation(landscape).contains(picture)
+
+  sky = viewer.open(backdrop(landscape))
+  expect sky.page() == Box { left: 0.0, right: 960.0, top: 0.0, bottom: 540.0 }
+  expect are_alike(sky.shapes(), viewer.open(show.still(landscape, 0)).shapes()[..3])
+}
+
+test "a strip that's wound past the window shows its layer, and is just long enough" {
+  landscape = random_scene(each(0..3))
+  ending = viewer.open(show.animation(landscape)).shapes(30_000)
+  for ground in landscape.grounds {
+    seen = ending.filter(it => it.group == ground.layer.name)
+    slide = -seen[0].matrix.e
+    paper = viewer.open(strip(landscape, ground))
+    expect paper.page().right == (slide + 960.0).ceil() and paper.page().bottom == 596.0
+
+    shapes = paper.shapes()
+    wound = shapes[..seen.size].map(it => {
+      Shape { ..it, matrix: Matrix { ..it.matrix, e: it.matrix.e - slide } }
+    })
+
+    expect are_alike(wound, seen) and shapes.all(it => it.clip == paper.page())
+
+    // The rest is the margin, which hides nothing and runs the whole length.
+    expect shapes[seen.size].box() == Box { ..paper.page(), top: 540.0 }
+    expect shapes[seen.size..].all(it => 540.0 <= it.box().top <= it.box().bottom <= 596.0)
+  }
+}
+
+const ballad = """
+  length 0:30
+  cue 0:05 10 near oak Oak
+  pause 0:08 to 0:10.4
+  cue 0:14.52 28 far mill Mill & Weir
+  pause 0:17 to 0:20
+  cue 0:18 36 middle well Well
+  cue 0:26 50 near inn Inn
+  """
+
+table labels_on(layer: layers.Layer) -> Str {
+  :peaks or :verge => ""
+  :far             => "0:14.52 Mill & Weir|"
+  :middle          => "0:18.00 Well|"
+  :near            => "0:05.00 Oak|0:26.00 Inn|"
+  :road            => "0:05.00 Oak|0:14.52 Mill & Weir|0:18.00 Well|0:26.00 Inn|0:08.00 pause until 0:10.40|0:17.00 pause until 0:20.00|"
+}
+
+test "each timing mark is at the place that's in the middle of the window at its time" {
+  landscape = scene_of(ballad)
+  player = viewer.open(show.animation(landscape))
+  for ground in landscape.grounds {
+    shapes = viewer.open(strip(landscape, ground)).shapes()
+    labels = shapes.map(it => it.words).filter(it => not it.is_empty())
+    expect labels.join("|") == "0:00.00 start|{labels_on(ground.layer)}0:30.00 end"
+
+    for index, label in shapes {
+      if label.words.is_empty() { continue }
+      frame = timing.parse(label.words.cut(' ').0) else panic("a label starts with its time")
+      land = player.shapes(frame * 40).filter(it => it.group == ground.layer.name)[0]
+      line = shapes[index - 1].box()
+      expect line.left == line.right and are_equal(line.left + land.matrix.e, 480.0)
+      expect line.top == 540.0 and line.bottom == label.box().bottom >= 552.0
+      expect are_equal(label.box().left, line.left + 4.0)
+    }
+  }
+}
+
+test "the labels of a cue, a pause and the start or the end don't print over each other" {
+  landscape = scene_of("length 0:10\ncue 0:00 0 near oak Oak\npause 0:00 to 0:02")
+  shapes = viewer.open(strip(landscape, landscape.grounds[Int(layers.Layer.road)])).shapes()
+  rows = shapes.filter(it => it.words.starts_with("0:00.00")).map(it => it.box().bottom)
+  expect rows.sorted_by(it => it) == [556.0, 572.0, 588.0]
+}
