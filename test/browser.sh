@@ -1,0 +1,29 @@
+#!/bin/sh
+# Plays the example in Chromium, in case the tests' own viewer misreads the standard.
+set -e
+
+browser=$(command -v chromium || command -v chromium-browser || command -v google-chrome) || {
+  echo "Chromium isn't installed" > "$SKIP_FILE"
+  exit 0
+}
+
+song=$(dirname "$0")/../examples/lantern-road.txt
+"$PROGRAM" paint "$song" out
+
+# The page holds the cue sheet and each picture as text, so it loads nothing.
+{
+  echo "<!doctype html><meta charset='utf-8'><body style='margin: 0'>"
+  for file in "$song" out/*.svg; do
+    echo "<script type='text/plain' id='${file##*/}'>$(cat "$file")</script>"
+  done
+
+  echo "<script>$(cat "$(dirname "$0")/browser.js")</script>"
+} > page.html
+
+# The page is our own, and Chromium's sandbox can't start in most containers.
+HOME=$PWD "$browser" --headless --no-sandbox --disable-gpu --disable-background-networking \
+  --user-data-dir="$PWD/profile" --window-size=1200,900 --virtual-time-budget=1000 \
+  --dump-dom page.html > dom 2> log || { cat log; exit 1; }
+
+verdict=$(sed -n 's/.*<output>\(.*\)<\/output>.*/\1/p' dom)
+[ "$verdict" = "8 pictures and 11 cues are right" ] || { echo "Chromium says: $verdict"; exit 1; }
