@@ -3,6 +3,7 @@ import ./layers { Layer, Paces, Ticks, ticks_per_pace }
 import ./piece { Box, Piece }
 import ./sights
 import ./song { Landmark }
+import ./walker
 
 // A landmark, with the piece that shows it.
 pub data Mark { landmark: Landmark, piece: Piece }
@@ -25,12 +26,22 @@ pub spec fn are_apart(a: Piece, b: Piece, crank: Int) -> Bool {
     or in_window(b.layer, b.right(), crank) <= in_window(a.layer, a.left(), crank)
 }
 
+// Its foot is higher in the window than any nearer water, the track and the top of the walker's
+// hat.
+pub spec fn Mark.is_above_foreground(self) -> Bool {
+  @piece.y < layers.track_top and @piece.y < walker.top_y and every front: Layer {
+    if front.is_nearer_than(@piece.layer) { @piece.y < front.waterline }
+  }
+}
+
 pub fn place(landmark: Landmark) -> Mark {
   claim result.landmark == landmark and result.piece.layer == landmark.layer
   claim is_centered(result.piece, landmark.paces * 10_000)
   claim every front: Layer {
     if front.is_nearer_than(landmark.layer) { result.piece.y < front.crest }
   }
+
+  claim result.is_above_foreground()
 
   layer = landmark.layer
   level = if sights.is_afloat(landmark.sight) { layer.waterline } else { terrace(layer) }

@@ -40,6 +40,8 @@ pub type Scene {
       }
     }
   }
+  // Nor does nearer water, the track or the walker.
+  claim every it in @marks { it.is_above_foreground() }
 
 pub fn compose(take song: Song) -> Scene {
   claim if succeeds { result.song == old song }

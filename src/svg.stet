@@ -101,8 +101,11 @@ fn land_gradient(ground: Ground) -> Html {
   "<linearGradient id='{layer.name}-land' gradientUnits='userSpaceOnUse' x2='{ground.width()}'>{stops}</linearGradient>"
 }
 
-// A bay widens toward the viewer.
-fn bay(span: Span, top: Int, flare: Int, color: Str) -> Html {
+// A bay widens toward the viewer, from its straight edge at `top`.
+fn bay(layer: Layer, span: Span, top: Int, flare: Int, color: Str) -> Html {
+  // The scene only keeps the landmarks behind this layer clear of what's below its waterline.
+  proved require top >= layer.waterline
+
   left = span.left - step
   right = span.right + step
   outline = "M{left} {top}H{right}q{flare} 6 {flare} 22t{flare} 40V{window_height}"
@@ -116,13 +119,13 @@ fn land(ground: Ground) -> Html {
   var parts: List<Html> = ["<path fill='url(#{layer.name}-land)' d='{skyline(ground)}'/>\n"]
   if layer is not :peaks {
     for span in ground.waters {
-      parts.push(bay(span, layer.waterline + 1, 40, tint.color(:sand)))
+      parts.push(bay(layer, span, layer.waterline + 1, 40, tint.color(:sand)))
     }
   }
 
   sea = Tint { rgb: 0xc4dadc, percent: (Layer.road.gear - layer.gear) * 2 }.color(:sea)
   flare = if layer is :peaks { 70 } else { 22 }
-  for span in ground.waters { parts.push(bay(span, layer.waterline, flare, sea)) }
+  for span in ground.waters { parts.push(bay(layer, span, layer.waterline, flare, sea)) }
   if layer is :road {
     outline = "M0 {layers.track_top}H{ground.width()}V{layers.track_bottom}H0z"
     parts.push("<path fill='{tint.color(:track)}' d='{outline}'/>\n")

@@ -6,9 +6,12 @@ import ./layers { ticks_per_pace }
 import ./timing { Frame }
 
 pub const ground_y = 502
+pub const top_y = 427
 pub const hip_height = 30
 
 pub fn body() -> Figure {
+  claim ground_y - result.height >= top_y
+
   var it = Figure()
   it.polygon(:slate, [(-13, 17), (14, 17), (6, 48), (-5, 48)])
   it.polygon(:wood, [(-26, 66), (-25, 68), (14, 47), (13, 45)])
