@@ -12,6 +12,7 @@ const stroll = 2 * unit_speed
 const frames_to_top_speed = 2 * frames_per_second
 
 pub type Crank { pub readonly positions: List<Ticks> } where positions.size > 0
+  claim every position in @positions { position <= @positions[@positions.size - 1] }
 
 pub fn Crank.end(self) -> Ticks { @positions[@positions.size - 1] }
 

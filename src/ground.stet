@@ -17,6 +17,8 @@ pub type Ground {
   pub readonly waters: List<Span>,
 }
   claim every y in @heights { y >= @layer.crest }
+  // The skyline, which stops short of the last height, still reaches the strip's end.
+  claim @zones.size > 0 and (@heights.size - 2) * step >= @zones[@zones.size - 1].right
 
 fn ease(t: F64) -> F64 { t * t * (3.0 - 2.0 * t) }
 
@@ -81,7 +83,7 @@ pub fn Ground.new(
   residents: [Mark],
   edit rng: random.Rng,
 ) -> Ground {
-  claim result.layer == layer
+  claim result.layer == layer and result.zones == old zones
 
   count = zones[zones.size - 1].right / step + 3
   var heights = hills(layer, edit rng, count)

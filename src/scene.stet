@@ -16,6 +16,14 @@ pub type Scene {
   pub readonly marks: List<Mark>,
   pub readonly scenery: List<Piece>,
 }
+  // Each layer has one strip, and a later strip is nearer and so is geared higher.
+  claim @grounds.size == 6 and every i in 0..6 { Int(@grounds[i].layer) == i }
+  // No strip runs out before the song does.
+  claim every ground in @grounds {
+    every position in @crank.positions {
+      marks.in_window(ground.layer, ground.width(), position) >= 960 * 10_000
+    }
+  }
   // Every landmark is there, on the layer that was asked for.
   claim @marks.size == @song.landmarks.size and every i in 0..@marks.size {
     @marks[i].landmark == @song.landmarks[i] and @marks[i].piece.layer == @song.landmarks[i].layer

@@ -7,6 +7,8 @@ pub data Zone { country: Country, left: Int, right: Int } where left < right
 // Returns zones that cover the strip from end to end. The window looks back past the start and on
 // past the end, so a stretch that the journey starts or ends in runs to that edge.
 pub fn lay_out(layer: Layer, stretches: [Stretch], end: Ticks) -> List<Zone> {
+  claim result.size > 0 and result[result.size - 1].right == layer.strip_width(end)
+
   width = layer.strip_width(end)
   ordered = stretches.sorted_by(it => it.from)
   var zones = List<Zone>(), covered = 0
