@@ -46,6 +46,8 @@ type BadArgument { message: Text }
 fn paint(file: cli.File, folder: Path) {
   // A sheet that's refused leaves the folder as it was.
   claim before io.save(_, _, _) { load returned _ }
+  claim before io.make_folders(_, _) { load returned _ }
+  claim never uses files except [files.read, io.make_folders, io.save]
 
   landscape = load(file)
   var pictures: List<Picture> = [:animation, :sky]

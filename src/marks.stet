@@ -79,6 +79,10 @@ fn find_blocker(marks: [Mark], index: Int) -> Int? {
     }
   }
 
+  claim if result is some(other) {
+    0 <= other < marks.size and other != index and not marks[index].is_clear_of(marks[other].piece)
+  }
+
   for other, candidate in marks {
     if other != index and marks[index].is_hidden_by(candidate.piece) { return other }
   }
@@ -93,7 +97,7 @@ pub spec fn are_all_in_view(marks: [Mark]) -> Bool {
 }
 
 pub fn check_views(marks: [Mark]) {
-  claim if succeeds { are_all_in_view(marks) }
+  claim succeeds == are_all_in_view(marks)
 
   var messages = List<Text>()
   for index, mark in marks {
@@ -102,6 +106,8 @@ pub fn check_views(marks: [Mark]) {
         every j in 0..marks.size { i == j or marks[i].is_clear_of(marks[j].piece) }
       }
     }
+
+    invariant messages.is_empty() or not are_all_in_view(marks)
 
     if find_blocker(marks, index) is some(other) {
       blocker = marks[other].landmark.label()

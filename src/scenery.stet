@@ -112,6 +112,9 @@ pub fn clear_views(take pieces: List<Piece>, all: [Mark]) -> List<Piece> {
     every mark in all { mark.is_clear_of(piece) }
   }
 
+  // Nothing else is cleared away, and the rest keep their order.
+  claim result == (old pieces).filter(piece => every mark in all { mark.is_clear_of(piece) })
+
   var kept = List<Piece>()
   for piece in take pieces {
     if not hides_any(piece, all) { kept.push(piece) }
