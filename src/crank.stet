@@ -1,6 +1,6 @@
 // Where the crank stands on each frame of a song.
 import ./layers { Ticks, ticks_per_pace }
-import ./legs { Limits }
+import ./legs { Limits, speed_at }
 import ./planner { Goal, Miss }
 import ./song { Song }
 import ./timing { Frame, frames_per_second }
@@ -38,9 +38,30 @@ fn explain(song: Song, miss: Miss) -> Text {
   "{song.landmarks[miss.goal].label()} {reason}"
 }
 
+// All the rules for cranking a song, given the position on each frame. The numbers are README.md's:
+// a pace is 10,000 ticks, a second is 25 frames, and it takes 50 to reach the top speed.
+pub spec fn plays(song: Song, positions: [Ticks]) -> Bool {
+  positions.size == song.length + 1
+    and positions[0] == 0
+    and speed_at(positions, song.length) == 0
+    and every frame in 1..=song.length {
+      0 <= speed_at(positions, frame) * 25 <= song.top_speed * 10_000
+        and (speed_at(positions, frame) - speed_at(positions, frame - 1)).abs() * 25 * 50
+          <= song.top_speed * 10_000
+    }
+    and every it in song.pauses {
+      it.to <= song.length
+        and every frame in it.from..=it.to { positions[frame] == positions[it.from] }
+    }
+    and every it in song.landmarks {
+      it.frame <= song.length and positions[it.frame] == it.paces * 10_000
+    }
+}
+
 // The planner only proposes. This check, which shares none of its limits, decides.
 fn can_play(song: Song, positions: [Ticks]) -> Bool {
   if positions.size != song.length + 1 or positions[0] != 0 { return false }
+  if positions[song.length] != positions[max(song.length - 1, 0)] { return false }
   top = song.top_speed * unit_speed
   is_smooth = positions.size.all_below(frame => {
     before = positions[frame] - positions[max(frame - 1, 0)]
@@ -55,31 +76,9 @@ fn can_play(song: Song, positions: [Ticks]) -> Bool {
     })
 }
 
-// These claims hold because the answer is checked on every call. Their numbers are README.md's:
-// a pace is 10,000 ticks, a second is 25 frames, and it takes 50 to reach the top speed.
 pub fn plan(song: Song) -> Crank {
-  claim if succeeds { result.positions.size == song.length + 1 }
-  claim if succeeds {
-    every it in song.landmarks {
-      it.frame <= song.length and result.positions[it.frame] == it.paces * 10_000
-    }
-  }
-
-  claim if succeeds {
-    every it in song.pauses {
-      it.to <= song.length and result.positions[it.from] == result.positions[it.to]
-    }
-  }
-
-  claim if succeeds {
-    every frame in 0..song.length { 0 <= result.speed(frame + 1) * 25 <= song.top_speed * 10_000 }
-  }
-
-  claim if succeeds {
-    every frame in 0..song.length {
-      (result.speed(frame + 1) - result.speed(frame)).abs() * 25 * 50 <= song.top_speed * 10_000
-    }
-  }
+  // This holds because the answer is checked on every call.
+  claim if succeeds { plays(song, result.positions) }
 
   top = song.top_speed * unit_speed
   limits = Limits(song.length, song.pauses, top, top / frames_to_top_speed)

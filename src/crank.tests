@@ -51,6 +51,8 @@ test "the check refuses cranking that's backward, jerky, too fast, restless or o
   expect not can_play(song, [0, 8, 24, 32])
   expect not can_play(song, [0, 1, 0, 0, 0])
   expect not can_play(song, [0, 8, 25, 34, 35])
+  expect not can_play(song, [0, 8, 25, 34, 34])
+  expect not can_play(song, [0, 8, 24, 32, 40])  // It's still turning on the last frame.
   expect not can_play(Song { ..song, pauses: [Pause { from: 2, to: 4 }] }, [0, 8, 24, 32, 32])
   expect not can_play(sheet.read("length 0:00.08\ncue 0:00.04 1 far oak A"), [0, 8, 8])
 

@@ -1,8 +1,13 @@
 // What the crank can do between two frames.
 //
 // The speed at a frame is the number of ticks that the crank has turned since the frame before.
+import ./layers { Ticks }
 import ./song { Pause }
 import ./timing { Frame }
+
+pub spec fn speed_at(positions: [Ticks], frame: Int) -> Int {
+  if 0 < frame < positions.size { positions[frame] - positions[frame - 1] } else { 0 }
+}
 
 pub type Limits {
   pub readonly push: Int,        // how much the speed may change from one frame to the next

@@ -16,6 +16,8 @@ pub type Scene {
   pub readonly marks: List<Mark>,
   pub readonly scenery: List<Piece>,
 }
+  // The crank meets each cue, rests in each pause and keeps its limits.
+  claim crank.plays(@song, @crank.positions)
   // Each layer has one strip, and a later strip is nearer and so is geared higher.
   claim @grounds.size == 6 and every i in 0..6 { Int(@grounds[i].layer) == i }
   // No strip runs out before the song does.
