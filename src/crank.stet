@@ -77,6 +77,13 @@ fn can_play(song: Song, positions: [Ticks]) -> Bool {
 }
 
 pub fn plan(song: Song) -> Crank {
+  proved require song.is_in_order()
+
+  // A song is only refused if there's no way to crank it.
+  claim if fails {
+    every way: List<Ticks> { not plays(song, way) }
+  }
+
   // This holds because the answer is checked on every call.
   claim if succeeds { plays(song, result.positions) }
 

@@ -2,7 +2,8 @@
 //
 // A pass forward finds all the speeds at which each goal can be passed, so a goal is only missed if
 // there's no way to reach it. A pass back then chooses among those speeds.
-import ./legs { Leg, Limits, Speeds, exactly }
+import ./layers { Ticks }
+import ./legs { Leg, Limits, Speeds, exactly, speed_at }
 import ./timing { Frame }
 
 pub data Goal { frame: Frame, ticks: Int }
@@ -19,7 +20,43 @@ pub data Missed { misses: List<Miss> }
 // A goal that can be reached, and the speeds at which that can happen.
 type Waypoint { frame: Frame, ticks: Int, speeds: Speeds }
 
+pub spec fn Goal.is_met_by(self, way: [Ticks]) -> Bool {
+  @frame < way.size and way[@frame] == @ticks
+}
+
+pub spec fn solves(way: [Ticks], limits: Limits, goals: [Goal]) -> Bool {
+  limits.allows(way)
+    and way.size > 0
+    and way[0] == 0
+    and every goal in goals { goal.is_met_by(way) }
+}
+
+pub spec fn are_in_order(goals: [Goal]) -> Bool {
+  every i in 1..goals.size { goals[i - 1].frame <= goals[i].frame }
+}
+
+spec fn Waypoint.is_passed_by(self, way: [Ticks]) -> Bool {
+  @frame < way.size and way[@frame] == @ticks and @speeds.has(speed_at(way, @frame))
+}
+
+proof fn never_goes_back(limits: Limits, way: [Ticks], from: Int, to: Int) {
+  require limits.allows(way), 0 <= from <= to < way.size
+  claim way[from] <= way[to]
+
+  if from < to { never_goes_back(limits, way, from, to - 1) }
+}
+
 fn reach(limits: Limits, last: Waypoint, goal: Goal) -> Waypoint {
+  proved require last.frame <= goal.frame
+  claim if succeeds { result.frame == goal.frame }
+  claim every way: List<Ticks> {
+    if limits.allows(way) and last.is_passed_by(way) and goal.is_met_by(way) {
+      succeeds and result.is_passed_by(way)
+    }
+  } by {
+    never_goes_back(limits, way, last.frame, goal.frame)
+  }
+
   distance = goal.ticks - last.ticks
   if distance < 0 { fail Trouble.behind }
 
@@ -36,9 +73,22 @@ fn reach(limits: Limits, last: Waypoint, goal: Goal) -> Waypoint {
 
 // Returns the start and then each goal. A missed goal is left out, so the rest are still judged.
 fn find_waypoints(limits: Limits, goals: [Goal]) -> List<Waypoint> {
+  proved require are_in_order(goals)
+  claim every way: List<Ticks> {
+    if solves(way, limits, goals) { succeeds }
+  }
+
   var waypoints: List<Waypoint> = [Waypoint { frame: 0, ticks: 0, speeds: exactly(0) }]
   var misses = List<Miss>(), after: Int? = none
   for index, goal in goals {
+    invariant waypoints.size > 0
+    invariant index == goals.size or waypoints[waypoints.size - 1].frame <= goals[index].frame
+    invariant every way: List<Ticks> {
+      if solves(way, limits, goals) {
+        misses.is_empty() and waypoints[waypoints.size - 1].is_passed_by(way)
+      }
+    }
+
     waypoint = reach(limits, waypoints[waypoints.size - 1], goal) catch trouble {
       misses.push(Miss { goal: index, after, trouble })
       continue
@@ -70,6 +120,11 @@ fn preferred_speed(limits: Limits, waypoints: [Waypoint], index: Int) -> Int? {
 // Returns the speed at each frame. The goals are in order of time. After the last of them the crank
 // keeps its pace, or turns at `stroll` if it had none.
 pub fn plan(limits: Limits, goals: [Goal], stroll: Int) -> List<Int> {
+  proved require are_in_order(goals)
+  claim every way: List<Ticks> {
+    if solves(way, limits, goals) { succeeds }
+  }
+
   waypoints = find_waypoints(limits, goals)
   last = waypoints[waypoints.size - 1]
   pace = preferred_speed(limits, waypoints, waypoints.size - 1) else 0

@@ -2,7 +2,7 @@
 import random
 import ./crank { Crank }
 import ./ground { Ground }
-import ./layers { Layer }
+import ./layers { Layer, Ticks }
 import ./marks { Mark, are_all_in_view, is_centered }
 import ./piece { Piece }
 import ./scenery
@@ -54,7 +54,11 @@ pub type Scene {
   claim every it in @marks { it.is_above_foreground() }
 
 pub fn compose(take song: Song) -> Scene {
+  proved require song.is_in_order()
   claim if succeeds { result.song == old song }
+  claim if fails crank.Unplayable(_) {
+    every way: List<Ticks> { not crank.plays(old song, way) }
+  }
 
   turning = crank.plan(song)
   var placed = List<Mark>()

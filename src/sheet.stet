@@ -135,6 +135,8 @@ fn overruns(song: Song) -> List<Text> {
 }
 
 pub fn read(text: Str) -> Song {
+  claim if succeeds { result.is_in_order() }
+
   var draft = Draft { song: Song { length: 0 }, keywords: Set() }, messages = List<Text>()
   for index, line in text.trim_prefix("\u{feff}").lines() {
     draft.read_line(line) catch e { messages.push("line {index + 1}: {e.message}") }

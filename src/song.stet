@@ -46,5 +46,9 @@ pub data Song {
   stretches: List<Stretch> = [],
 }
 
+pub spec fn Song.is_in_order(self) -> Bool {
+  every i in 1..@landmarks.size { @landmarks[i - 1].frame <= @landmarks[i].frame }
+}
+
 // Says which landmark a message is about.
 pub fn Landmark.label(self) -> Text { "\"{@name}\" ({timing.clock(@frame)}, pace {@paces})" }
