@@ -134,6 +134,7 @@ pub spec fn Leg.is_slow_enough(self, way: [Ticks]) -> Bool {
   @to < way.size and speed_at(way, @from) <= @entry.high and speed_at(way, @to) <= @exit.high
 }
 
+// With a `cruise` of 0 this is the leg's shortest distance, and with no limit it's the longest.
 fn Limits.distance(self, leg: Leg, cruise: Int) -> Int {
   claim every way: List<Ticks> {
     if cruise == 0 and @allows(way) and leg.is_fast_enough(way) {
@@ -149,12 +150,14 @@ fn Limits.distance(self, leg: Leg, cruise: Int) -> Int {
 
   var total = 0
   for frame in leg.from + 1..leg.to + 1 {
+    // At its slowest, the crank never gets ahead of any way.
     invariant every way: List<Ticks> {
       if cruise == 0 and @allows(way) and leg.is_fast_enough(way) {
         total <= way[frame - 1] - way[leg.from]
       }
     }
 
+    // And at its fastest, the crank keeps up with every way.
     invariant every way: List<Ticks> {
       if cruise == Int.max_value() and @allows(way) and leg.is_slow_enough(way) {
         total >= way[frame - 1] - way[leg.from]
@@ -172,12 +175,14 @@ fn Limits.distance(self, leg: Leg, cruise: Int) -> Int {
 pub fn Limits.shortest(self, leg: Leg) -> Int { @distance(leg, 0) }
 pub fn Limits.longest(self, leg: Leg) -> Int { @distance(leg, Int.max_value()) }
 
+// No way of cranking the leg gets as far as `distance`.
 pub spec fn Limits.falls_short(self, leg: Leg, distance: Int) -> Bool {
   every way: List<Ticks> {
     if @allows(way) and leg.is_slow_enough(way) { way[leg.to] - way[leg.from] < distance }
   }
 }
 
+// Every way of cranking the leg runs on past `distance`.
 pub spec fn Limits.overshoots(self, leg: Leg, distance: Int) -> Bool {
   every way: List<Ticks> {
     if @allows(way) and leg.is_fast_enough(way) { way[leg.to] - way[leg.from] > distance }
@@ -193,6 +198,7 @@ pub fn Limits.narrow(self, speeds: Speeds, distance: Int, leg_with: fn(Speeds) -
   count = speeds.high - speeds.low + 1
   spec var slow = 0, fast = count
   too_slow = count.partition_point(i => {
+    // The last speed that was found too slow rules out all those below it.
     invariant slow == 0 or @falls_short(leg_with(exactly(speeds.low + slow - 1)), distance)
 
     is_slow = @longest(leg_with(exactly(speeds.low + i))) < distance
@@ -201,6 +207,7 @@ pub fn Limits.narrow(self, speeds: Speeds, distance: Int, leg_with: fn(Speeds) -
   })
 
   not_too_fast = count.partition_point(i => {
+    // And the last that was found too fast rules out all those above it.
     invariant fast == count or @overshoots(leg_with(exactly(speeds.low + fast)), distance)
 
     is_fast = @shortest(leg_with(exactly(speeds.low + i))) > distance

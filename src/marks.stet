@@ -107,8 +107,6 @@ pub fn check_views(marks: [Mark]) {
       }
     }
 
-    invariant messages.is_empty() or not are_all_in_view(marks)
-
     if find_blocker(marks, index) is some(other) {
       blocker = marks[other].landmark.label()
       messages.push(

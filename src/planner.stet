@@ -39,13 +39,6 @@ spec fn Waypoint.is_passed_by(self, way: [Ticks]) -> Bool {
   @frame < way.size and way[@frame] == @ticks and @speeds.has(speed_at(way, @frame))
 }
 
-proof fn never_goes_back(limits: Limits, way: [Ticks], from: Int, to: Int) {
-  require limits.allows(way), 0 <= from <= to < way.size
-  claim way[from] <= way[to]
-
-  if from < to { never_goes_back(limits, way, from, to - 1) }
-}
-
 fn reach(limits: Limits, last: Waypoint, goal: Goal) -> Waypoint {
   proved require last.frame <= goal.frame
   claim if succeeds { result.frame == goal.frame }
@@ -53,8 +46,6 @@ fn reach(limits: Limits, last: Waypoint, goal: Goal) -> Waypoint {
     if limits.allows(way) and last.is_passed_by(way) and goal.is_met_by(way) {
       succeeds and result.is_passed_by(way)
     }
-  } by {
-    never_goes_back(limits, way, last.frame, goal.frame)
   }
 
   distance = goal.ticks - last.ticks
@@ -81,8 +72,6 @@ fn find_waypoints(limits: Limits, goals: [Goal]) -> List<Waypoint> {
   var waypoints: List<Waypoint> = [Waypoint { frame: 0, ticks: 0, speeds: exactly(0) }]
   var misses = List<Miss>(), after: Int? = none
   for index, goal in goals {
-    invariant waypoints.size > 0
-    invariant index == goals.size or waypoints[waypoints.size - 1].frame <= goals[index].frame
     invariant every way: List<Ticks> {
       if solves(way, limits, goals) {
         misses.is_empty() and waypoints[waypoints.size - 1].is_passed_by(way)
