@@ -114,7 +114,13 @@ test "the walker keeps to the middle of the track, below every landmark, and swi
     expect 445.0 < box.left < 480.0 < box.right < 515.0 and box.top == 427.0
     expect F64(layers.track_top) < box.bottom < F64(layers.track_bottom)
     expect shapes.filter(it => it.title != "").all(it => it.box().bottom < box.top)
-    strides.push(box_of(figure.filter(it => it.box().bottom > 495.0)).right)
+
+    // Her two shins come first, each followed by its foot, and they mirror each other.
+    expect are_equal(figure[0].box().left + figure[2].box().right, 960.0)
+    strides.push(box_of(figure[..4]).right)
+
+    order = shapes.chunks_by(it => it.group).map(run => run[0].group)
+    expect order.join(" ").trim() == "peaks far middle near road walker verge"
   }
 
   // The pause starts on frame 275.
@@ -142,6 +148,17 @@ test "each caption lasts until the next, and cues on one frame share theirs" {
   })
 
   expect captions == ["T", "T", "Hey / B", "Hey / B", "C", "C"]
+}
+
+test "a caption can be read: it's centered on a band of its own, and shrinks if it's long" {
+  (letters, size) = each((5, 24.0), (66, 24.0), (132, 12.0))
+  words = "é".repeat(letters)
+  picture = viewer.open(still(scene_of("title T\nlength 0:01\ncue 0:00 0 far oak A | {words}"), 0))
+  [band, caption] = picture.shapes().last_items(2) else panic("a picture has shapes")
+  expect picture.page() == viewer.Box { left: 0.0, right: 960.0, top: 0.0, bottom: 596.0 }
+  expect band.box() == viewer.Box { ..picture.page(), top: 540.0 }
+  expect (caption.words, caption.font_size, caption.anchor) == (words, size, "middle")
+  expect viewer.have_contrast(caption.fill, band.fill)
 }
 
 test "an odd song is painted or refused, with no panic" {

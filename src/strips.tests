@@ -1,7 +1,7 @@
 // These tests hold each strip against the animation, as someone who builds the real scroll would.
 import ./samples { random_scene, scene_of }
 import ./show
-import ./viewer { Box, Matrix, Shape, are_alike, are_equal }
+import ./viewer { Box, Matrix, Shape, are_alike, are_equal, have_contrast }
 
 fn between(text: Str, open: Str, close: Str) -> Str {
   (_, some(rest)) = text.cut_text(open) else panic("there's no {open}")
@@ -82,7 +82,10 @@ test "each timing mark is at the place that's in the middle of the window at its
       line = shapes[index - 1].box()
       expect line.left == line.right and are_equal(line.left + land.matrix.e, 480.0)
       expect line.top == 540.0 and line.bottom == label.box().bottom >= 552.0
-      expect are_equal(label.box().left, line.left + 4.0)
+      expect are_equal(label.box().left, line.left + 4.0) and label.anchor == "start"
+
+      paper = shapes[..index].last_where(it => it.contains(line.left, 541.0))?.fill else "none"
+      expect have_contrast(label.fill, paper) and have_contrast(shapes[index - 1].stroke, paper)
     }
   }
 }

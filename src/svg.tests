@@ -96,3 +96,36 @@ test "the sea lies along the shore on each layer behind the road, and the track 
   track = view(scene, road)[1].box()
   expect track == viewer.Box { left: 0.0, right: F64(road.width()), top: 480.0, bottom: 510.0 }
 }
+
+// The far layer is the haziest, and its landmarks keep 86% of their color.
+test "the haze never washes a landmark out" {
+  scene = parade(each("far", "middle", "near"), "meadow")
+  shapes = view(scene, scene.grounds[Int(scene.marks[0].piece.layer)]).filter(it => it.title != "")
+  for index, shape in scene.marks.flat_map(it => it.piece.figure.shapes) {
+    rgb = match shape {
+      :polygon(paint, _) | :oval(paint, _) => paint.rgb
+    }
+
+    for channel, level in viewer.channels(shapes[index].fill) {
+      expect (level - ((rgb >> (16 - 8 * channel)) & 255)).abs() <= 256 * 14 / 100
+    }
+  }
+}
+
+fn roadside_color(stretches: Str, paces: Int) -> Text {
+  scene = scene_of("length 1:00\n{stretches}")
+  road = scene.grounds[Int(Layer.road)]
+  picture = viewer.open(document("", road.width(), 540, layer(scene, road)))
+  picture.gradient_at("road-land", F64(480 + 30 * paces))
+}
+
+test "each country has its own color by the road, from the start of its stretch to the end" {
+  countries = ["meadow", "forest", "town", "shore"]
+  colors = countries.map(country => roadside_color("{country} 0 to 999", 0))
+  expect Set.of(colors).size == 4
+
+  journey = "forest 20 to 40\ntown 40 to 60\nshore 60 to 80"
+  for paces in [2, 18, 22, 38, 42, 58, 62, 78, 82, 98] {
+    expect roadside_color(journey, paces) == colors[paces / 20 % 4]
+  }
+}

@@ -221,6 +221,14 @@ pub fn open(document: Str) -> Element {
   root = read_element(tag, edit tokens)
   if not document[tokens.position..].is_blank() { panic("the document goes on after its end") }
 
+  if root.tag.get("xmlns") != "http://www.w3.org/2000/svg" { panic("the document isn't SVG") }
+
+  // XML minds the case of a name, though the tokenizer doesn't.
+  lowercase = document.lower_ascii()
+  for name in ["viewBox", "linearGradient", "gradientUnits", "animateTransform", "attributeName"] {
+    if document.count(name) != lowercase.count(name.lower_ascii()) { panic("{name} is misspelled") }
+  }
+
   page = root.page()
   is_unscaled = root.tag.get("viewbox") == "0 0 {page.right} {page.bottom}"
   if not is_unscaled { panic("the viewer only draws one unit to a pixel") }
@@ -274,8 +282,11 @@ fn Element.matrix_at(self, now: Int) -> Matrix? {
 pub data Shape {
   group: Text = "",  // the id of the nearest group that has one
   title: Text = "",  // the title of the nearest group that has one, as a landmark does
-  fill: Text = "",
+  fill: Text = "#000000",
+  stroke: Text = "",
   opacity: F64 = 1.0,
+  font_size: F64 = 16.0,
+  anchor: Text = "start",
   words: Text = "",
   matrix: Matrix = Matrix {},
   clip: Box,
@@ -309,6 +320,9 @@ fn Element.paint(self, now: Int, inherited: Shape, edit shapes: List<Shape>) {
   matrix = @matrix_at(now) else return
   var shape = Shape { ..inherited, matrix: inherited.matrix.times(matrix), outline: @outline }
   if @tag.get("fill") is some(fill) { shape.fill = fill }
+  if @tag.get("stroke") is some(stroke) { shape.stroke = stroke }
+  if @tag.get("font-size") is some(size) { shape.font_size = number(size) }
+  if @tag.get("text-anchor") is some(anchor) { shape.anchor = anchor }
   match @tag.name {
     "svg" => shape.clip = shape.clip.within(shape.box())
     "g" => {
@@ -332,6 +346,29 @@ pub fn Element.shapes(self, now: Int = 0) -> List<Shape> {
   var shapes = List<Shape>()
   @paint(now, Shape { clip: @page(), outline: @outline }, edit shapes)
   shapes
+}
+
+// The red, green and blue of a color such as #ffd166 or #fff.
+pub fn channels(color: Str) -> List<Int> {
+  digits = color.strip_prefix("#") else panic("{color} isn't a plain color")
+  digits.bytes.chunks(digits.size / 3).map(it => {
+    level = Int(it.parse_digits(16) else panic("{color} isn't a color"))
+    if it.size == 1 { level * 17 } else { level }
+  })
+}
+
+// Whether one color is much lighter than the other.
+pub fn have_contrast(a: Str, b: Str) -> Bool {
+  (channels(a).sum() - channels(b).sum()).abs() > 3 * 128
+}
+
+// The color of the last stop that a gradient has passed at `x`. It has to run along the page.
+pub fn Element.gradient_at(self, id: Str, x: F64) -> Text {
+  gradient = @children.first_where(it => it.tag.get("id") == id) else panic("there's no {id}")
+  if gradient.tag.get("gradientunits") != "userSpaceOnUse" { panic("{id} isn't in pixels") }
+  part = x / value(gradient.tag, "x2")
+  stop = gradient.children.last_where(it => value(it.tag, "offset") <= part)
+  stop?.tag.get("stop-color") else panic("{id} has no stop before {x}")
 }
 
 // Leaves only the land of each layer, which is filled with a gradient. That's quick enough to draw
@@ -360,7 +397,9 @@ pub fn are_alike(a: [Shape], b: [Shape]) -> Bool {
 }
 
 fn sample(body: Str) -> Element {
-  open("<svg viewBox='0 0 99 50' width='99' height='50'>{body}</svg>")
+  open(
+    "<svg xmlns='http://www.w3.org/2000/svg' viewBox='0 0 99 50' width='99' height='50'>{body}</svg>"
+  )
 }
 
 test "the viewer follows transforms, curves and clips" {
