@@ -1,3 +1,4 @@
+import random
 import ./sheet
 import ./song { Pause }
 
@@ -63,4 +64,46 @@ test "the check refuses cranking that's backward, jerky, too fast, restless or o
 
   expect not can_play(Song { length: 102, top_speed: 1 }, positions)
   expect can_play(Song { length: 102, top_speed: 2 }, positions)
+}
+
+test "after the last cue the crank keeps its pace, and with none it strolls at two paces a second" {
+  expect plan(sheet.read("length 0:30\ncue 0:10 40 far oak A")).speed(500) == 4 * 400
+  expect plan(sheet.read("length 0:30\ncue 0:10 0 far oak A")).speed(500) == 2 * 400
+  expect plan(sheet.read("length 0:30")).speed(500) == 2 * 400
+}
+
+test "of two cues on one frame at different distances, the farther is refused" {
+  cues = ["cue 0:05 8 far oak Farther", "cue 0:05 7 near well Nearer"]
+  first = each(0, 1)
+  messages = refusals("length 0:10\n{cues[first]}\n{cues[1 - first]}")
+  expect messages.size == 1 and messages[0].starts_with("\"Farther\"")
+}
+
+// The exhaustive search only reaches small numbers. Here each cue is put at the very edge of what's
+// accepted, with real ones, where the planner has the least room and its check would panic.
+test "cues that are as near or as far as can be are still played" (seed: Int) {
+  var rng = random.new(seed), frame = 0, paces = 0
+  var text = "length 0:12\ntop-speed {rng.between(1, 20)}\n"
+  for _ in 0..rng.below(3) {
+    from = rng.below(280)
+    text.add("pause {timing.clock(from)} to {timing.clock(from + rng.between(1, 20))}\n")
+  }
+
+  for cue in 0..5 {
+    // Even at the highest speed, that's less than 49 paces after the last cue.
+    due = frame + rng.between(0, 60)
+    lines = List.filled_by(50, more => "cue {timing.clock(due)} {paces + more} far oak {cue}\n")
+    reports = lines.map(line => refusals(text + line))
+    expect reports.all(it => it.size <= 1 and it.all(message => message.starts_with("\"{cue}\"")))
+
+    accepted = List.filled_by(50, more => more).filter(more => reports[more].is_empty())
+    edge = if rng.below(2) == 0 { accepted.first() } else { accepted.last() }
+    if edge is some(more) {
+      expect accepted.size == accepted[accepted.size - 1] - accepted[0] + 1
+      expect reports[accepted[accepted.size - 1] + 1][0].contains("needs too much speed")
+      text.add(lines[more])
+      frame = due
+      paces += more
+    }
+  }
 }

@@ -150,6 +150,12 @@ test "each caption lasts until the next, and cues on one frame share theirs" {
   expect captions == ["T", "T", "Hey / B", "Hey / B", "C", "C"]
 }
 
+test "a cue on the first frame takes the title's place" {
+  landscape = scene_of("title T\nlength 0:01\ncue 0:00 0 far oak A")
+  expect animation(landscape).count("<text") == 1
+  expect viewer.open(animation(landscape)).shapes().last()?.words == "A"
+}
+
 test "a caption can be read: it's centered on a band of its own, and shrinks if it's long" {
   (letters, size) = each((5, 24.0), (66, 24.0), (132, 12.0))
   words = "é".repeat(letters)

@@ -14,3 +14,8 @@ test "each picture is balanced about its foot, and stands on it" {
   expect xs.min() == -picture.reach and xs.max() == picture.reach
   expect ys.min() == 0 and picture.height >= 70
 }
+
+test "no two sights have the same picture" {
+  (one, other) = (each(Sight.all), each(Sight.all))
+  expect (draw(one) == draw(other)) == (one == other)
+}
