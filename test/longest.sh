@@ -17,5 +17,10 @@ grep -q '^119:54.00  140244.0 .* Oak 1798 ' timetable
 
 "$PROGRAM" paint song out
 landmarks=$(grep -c "class='landmark'" out/scroll.svg)
+
+# The last oak is on the middle layer, nearly two million pixels along, and its cue is frame 179,850.
+place=$(sed -n "s/.*<title>Oak 1798<\/title><g transform='translate(\([^ ]*\) .*/\1/p" out/strip-3-middle.svg)
+slide=$(grep "^<g id='middle'>" out/scroll.svg | cut -d ';' -f 179851)
 rm -r out
 [ "$landmarks" = 1798 ] || { echo "expected 1798 landmarks, but found $landmarks"; exit 1; }
+[ "$place $slide" = "1963896 -1963416" ] || { echo "the last oak is off center: $place $slide"; exit 1; }
