@@ -13,19 +13,23 @@
 
 ## Rules that must always hold
 1. Each landmark is in the middle of the window on the very frame of its cue.
-2. Nothing stands in front of a landmark on its cue: no tree, house, hill, walker or other landmark.
+2. Nothing stands in front of a landmark on its cue: no tree, house, hill, water, walker or other
+   landmark.
 3. Whenever the scroll turns, a nearer layer moves faster than a farther one.
 4. The crank never turns backward, goes over the top speed or jerks, and it's still in each pause.
 5. A cue that can't be met is reported by name, and nothing is saved. A song that can be cranked is
    never refused for its speed.
-6. The strips show the same landscape as the animation, and the same sheet always paints it again.
+6. The strips show the same landscape as the animation, for the whole song, and each timing mark is
+   where the window's middle is at that time. The same sheet always paints the same pictures.
 
 ## Other rules that a user would notice
 - The scroll starts at pace 0, and is at rest on the first frame and the last.
+- The animation stays on its last frame when the song ends.
 - After the last cue it keeps its pace until the song ends. A pause to the end holds that landmark.
   With no pace to keep, it strolls.
 - A cue may fall in a pause, and pauses may overlap. Stretches may not.
 - Cues are judged in order of time. One that's refused is left out when the later ones are judged.
+  Of two on one frame, the one with fewer paces is judged first.
 - Mistakes in the sheet are reported first, then the cranking, and then landmarks that cover others.
 - Cover is judged by the box around each picture, so two that only nearly touch may be refused.
 - A stretch that starts at pace 0 runs to the strip's left edge. The last stretch runs to the right

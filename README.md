@@ -48,19 +48,38 @@ would cover it.
 ## What's proved, checked and tested
 
 **Proved,** of the scene that the pictures are drawn from:
-- Every landmark is on its layer, and in the middle of the window when the crank is at its distance.
-- No tree, house, other prop, other landmark or nearer hill overlaps it then.
+- Every landmark is on its layer, with its foot in the middle of the window when the crank is at its
+  distance.
+- No other landmark, and no tree, house or other prop on its layer or a nearer one, overlaps it then.
+- Nearer hills, nearer waterlines, the track and the walker's body are all lower than its foot.
+- There's one strip for each layer, in order from the back, and none runs out before the song ends.
 - Whenever the crank turns, every layer moves, and a nearer one moves more than a farther one.
-- `paint` saves no picture unless the sheet was accepted.
 
-**Checked on every run,** which stops rather than paint a wrong scroll: the crank is at each
-landmark's distance on its cue frame, never turns backward or exceeds the top speed, is still in
-each pause, and takes at least two seconds between rest and the top speed.
+**Proved,** of what's refused or left out:
+- A song is refused for its speed or direction only if no cranking within the limits could play it.
+- Landmarks are refused for cover, and a prop is cleared away, only where their boxes do overlap.
+- `paint` makes no folder and saves no picture unless the sheet was accepted.
+
+The proofs stop at the scene's numbers. The one that goes further is that no bay is asked for above
+its layer's waterline. None of them is about the SVG's text, and none rules out a panic.
+
+**Checked on every run,** which stops rather than paint a wrong scroll: the crank starts at pace 0,
+is at each landmark's distance on its cue frame, never turns backward or exceeds the top speed, is
+still in each pause and at the end, and takes at least two seconds between rest and the top speed.
+That the planner always passes this check is only tested.
 
 **Only tested:**
-- That the SVG shows that scene. The tests read it back, and measure centering, cover and speeds.
-- That a cue is refused for its speed or direction only if no cranking could meet it. This is
-  compared with an exhaustive search on small journeys.
-- That each picture is balanced about its middle, that the walker is too short to hide a landmark,
-  and that the strips match the animation.
+- That the SVG shows the scene. The tests play it in a small viewer of their own (src/viewer.tests),
+  which refuses any markup that it doesn't know.
+  - On its cue, each landmark is centered and nothing is painted over it, be it a prop, a hill,
+    water, the walker or the caption. That's tried for every picture, layer and country.
+  - On every frame, each layer is where the crank puts it, and it stays there when the song ends.
+  - Stills match the animation, and captions come on time and can be read.
+  - Each strip matches its layer and is long enough, and each timing mark is where the window's
+    middle is at that time.
+- That a real browser agrees. test/browser.sh plays the example in Chromium, and is skipped if
+  that isn't installed. No other browser has been tried.
+- Which cues a refusal names. That's compared with an exhaustive search on small journeys.
+- That each picture is balanced about its foot, that ships are in water and the rest on land, and
+  that forests, towns and shores are where the sheet puts them.
 - Reading the sheet, the messages, and that a seed always paints the same landscape.
