@@ -72,6 +72,15 @@ test "after the last cue the crank keeps its pace, and with none it strolls at t
   expect plan(sheet.read("length 0:30")).speed(500) == 2 * 400
 }
 
+test "the crank keeps its pace past two landmarks that share a frame or a pause" {
+  mill = "length 1:00\ncue 0:20 10 far mill A\n"
+  together = plan(sheet.read(mill + "cue 0:20 10 near well B"))
+  expect [500, 1000].map(frame => together.speed(frame)) == [200, 200]
+
+  resting = plan(sheet.read(mill + "pause 0:20 to 0:25\ncue 0:23 10 near well B"))
+  expect resting.speed(1000) == 200
+}
+
 test "of two cues on one frame at different distances, the farther is refused" {
   cues = ["cue 0:05 8 far oak Farther", "cue 0:05 7 near well Nearer"]
   first = each(0, 1)
