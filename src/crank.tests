@@ -81,6 +81,27 @@ test "the crank keeps its pace past two landmarks that share a frame or a pause"
   expect resting.speed(1000) == 200
 }
 
+// The limits allow many ways to crank a song, so they can't show that the planner was thrown off.
+test "cues that ask nothing new of the crank don't change how it turns" (seed: Int) {
+  var rng = random.new(seed), paces = 0
+  var text = "length 0:24\npause 0:08 to 0:10\n"
+  var moments: List<(Int, Int)> = [(0, 0)]
+  for frame in [100, 225, 375, 475, 600][..rng.between(0, 5)] {
+    paces += rng.between(0, 11)
+    text.add("cue {timing.clock(frame)} {paces} far mill A\n")
+    moments.push((frame, paces))
+  }
+
+  before = plan(sheet.read(text))
+  for _ in 0..3 {
+    // The scroll is in one place for the whole pause.
+    (frame, place) = moments[rng.below(moments.size)]
+    due = if frame == 225 { rng.between(200, 250) } else { frame }
+    text.add("cue {timing.clock(due)} {place} near well B\n")
+    expect plan(sheet.read(text)) == before
+  }
+}
+
 test "of two cues on one frame at different distances, the farther is refused" {
   cues = ["cue 0:05 8 far oak Farther", "cue 0:05 7 near well Nearer"]
   first = each(0, 1)
