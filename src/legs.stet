@@ -237,7 +237,7 @@ pub fn Limits.cover(self, leg: Leg, distance: Int) -> List<Int> {
   speeds
 }
 
-// The steady speed that would cover `distance` in the frames when the crank may turn, if any.
-pub fn Limits.average(self, from: Frame, to: Frame, distance: Int) -> Int? {
-  distance.checked_div(@caps[from + 1..to + 1].count(cap => cap > 0))
+// How many frames the crank may turn in, after `from` and up to `to`.
+pub fn Limits.turning_frames(self, from: Frame, to: Frame) -> Int {
+  @caps[from + 1..to + 1].count(cap => cap > 0)
 }

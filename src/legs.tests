@@ -4,8 +4,8 @@ test "the caps slope down to the start, the end and each pause" {
   limits = Limits(14, [Pause { from: 6, to: 8 }], top: 5, push: 2)
   expect limits.caps == [0, 2, 4, 5, 5, 4, 2, 0, 0, 2, 4, 5, 4, 2, 0]
   expect limits.longest(rest_to_rest(14)) == 39
-  expect limits.average(0, 14, 33) == 3
-  expect limits.average(6, 8, 0) is none
+  expect limits.turning_frames(0, 14) == 11
+  expect limits.turning_frames(6, 8) == 0
 }
 
 test "a leg eases to a steady speed, and covers its distance exactly" {

@@ -63,6 +63,7 @@ fn reach(limits: Limits, last: Waypoint, goal: Goal) -> Waypoint {
 }
 
 // Returns the start and then each goal. A missed goal is left out, so the rest are still judged.
+// Those on one frame or in one pause share a waypoint, so every leg has time to turn in.
 fn find_waypoints(limits: Limits, goals: [Goal]) -> List<Waypoint> {
   proved require are_in_order(goals)
   claim every way: List<Ticks> {
@@ -78,11 +79,13 @@ fn find_waypoints(limits: Limits, goals: [Goal]) -> List<Waypoint> {
       }
     }
 
-    waypoint = reach(limits, waypoints[waypoints.size - 1], goal) catch trouble {
+    last = waypoints[waypoints.size - 1]
+    waypoint = reach(limits, last, goal) catch trouble {
       misses.push(Miss { goal: index, after, trouble })
       continue
     }
 
+    if limits.turning_frames(last.frame, waypoint.frame) == 0 { _ = waypoints.pop() }
     waypoints.push(waypoint)
     after = index
   }
@@ -98,9 +101,7 @@ fn preferred_speed(limits: Limits, waypoints: [Waypoint], index: Int) -> Int? {
   var averages = List<Int>()
   for i in 1..around.size {
     distance = around[i].ticks - around[i - 1].ticks
-    if limits.average(around[i - 1].frame, around[i].frame, distance) is some(average) {
-      averages.push(average)
-    }
+    averages.push(distance / limits.turning_frames(around[i - 1].frame, around[i].frame))
   }
 
   averages.min()
