@@ -167,6 +167,13 @@ test "a caption can be read: it's centered on a band of its own, and shrinks if 
   expect viewer.have_contrast(caption.fill, band.fill)
 }
 
+test "a line in Japanese, whose letters are as wide as they're high, fits in the window" {
+  words =
+    "夕焼け小焼けで日が暮れて山のお寺の鐘が鳴るお手々つないでみな帰ろうからすと一緒に帰りましょう"
+  shapes = viewer.open(still(scene_of("length 0:01\ncue 0:00 0 far oak A | {words}"), 0)).shapes()
+  expect shapes[shapes.size - 1].font_size * F64(words.char_count()) <= 960.0
+}
+
 test "an odd song is painted or refused, with no panic" {
   var rng = random.new(each(0..8)), painted = 0
   for _ in 0..25 {
