@@ -59,3 +59,18 @@ pub fn odd_sheet(edit rng: random.Rng) -> Text {
 
   text
 }
+
+// Up to `most` words, in one of several kinds of writing.
+pub fn random_words(edit rng: random.Rng, most: Int) -> Text {
+  kinds = [
+    "the old mill is by a café",
+    "O WHO WOULD MOW MY MEADOW",
+    "mmm wow mum—mum",
+    "ЖЖЖ",
+    "山のお寺の鐘が鳴る",
+    "🌊🌊🌊",
+  ]
+
+  words = kinds[rng.below(kinds.size)].words().list()
+  List.filled_by(rng.between(1, most), _ => words[rng.below(words.size)]).join(" ")
+}

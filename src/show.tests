@@ -1,6 +1,6 @@
 // These tests play the SVG in a viewer, and check the rules on what it shows.
 import random
-import ./samples { odd_sheet, parade, random_scene, scene_of }
+import ./samples { odd_sheet, parade, random_scene, random_words, scene_of }
 import ./scene
 import ./sheet
 import ./song { Landmark }
@@ -172,6 +172,19 @@ test "a line in Japanese, whose letters are as wide as they're high, fits in the
     "夕焼け小焼けで日が暮れて山のお寺の鐘が鳴るお手々つないでみな帰ろうからすと一緒に帰りましょう"
   shapes = viewer.open(still(scene_of("length 0:01\ncue 0:00 0 far oak A | {words}"), 0)).shapes()
   expect shapes[shapes.size - 1].font_size * F64(words.char_count()) <= 960.0
+}
+
+test "any caption is inside its band, and is only shrunk if it takes much of it" (seed: Int) {
+  var rng = random.new(seed)
+  lines = List.filled_by(3, _ => random_words(edit rng, 24))
+  cues = "cue 0:01 0 far mill A | {lines[1]}\ncue 0:01 0 near well {lines[2]}"
+  player = viewer.open(animation(scene_of("title {lines[0]}\nlength 0:01\n{cues}")))
+  for now in [0, 1000] {
+    [band, caption] = player.shapes(now).last_items(2) else panic("a picture has shapes")
+    box = caption.words_box()
+    expect box.within(band.box()) == box
+    expect caption.font_size == 24.0 or box.right - box.left > 480.0
+  }
 }
 
 test "an odd song is painted or refused, with no panic" {

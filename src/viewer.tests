@@ -278,6 +278,27 @@ fn Element.matrix_at(self, now: Int) -> Matrix? {
   if is_displayed { matrix } else { none }
 }
 
+// From the space to the tilde.
+const ascii_widths: List<Int> = [
+  250, 333, 408, 500, 500, 833, 778, 180, 333, 333, 500, 564, 250, 333, 250, 278, 500, 500, 500,
+  500, 500, 500, 500, 500, 500, 500, 278, 278, 564, 564, 564, 444, 921, 722, 667, 667, 722, 611,
+  556, 722, 722, 333, 389, 722, 611, 889, 722, 722, 556, 722, 667, 556, 611, 722, 722, 944, 722,
+  722, 611, 333, 278, 333, 469, 500, 333, 444, 500, 444, 500, 444, 333, 500, 500, 278, 278, 500,
+  278, 778, 500, 500, 500, 500, 333, 389, 278, 500, 500, 722, 500, 500, 444, 480, 200, 480, 541,
+]
+
+// In thousandths of the font's size.
+fn letter_width(letter: Char) -> Int {
+  match letter {
+    ' '..='~' => ascii_widths[Int(letter) - 32]
+    'é' => 444
+    'Ж' => 896
+    '—' | '\u{3000}'..='\u{9fff}' => 1000
+    '🌊' => 1248
+    else => panic("the viewer doesn't know how wide {letter} is")
+  }
+}
+
 // Something that's painted, with what it inherits from the groups around it.
 pub data Shape {
   group: Text = "",  // the id of the nearest group that has one
@@ -296,10 +317,23 @@ pub data Shape {
 // Props, landmarks and the walker are drawn with y running upward. Land and water aren't.
 pub fn Shape.is_flipped(self) -> Bool { @matrix.d < 0.0 }
 
-// These four are measured on the page, and ignore the clip.
+// These five are measured on the page, and ignore the clip.
 pub fn Shape.points(self) -> List<Point> { @outline.map(it => @matrix.apply(it)) }
 pub fn Shape.box(self) -> Box { box_around(@points()) }
 pub fn box_of(shapes: [Shape]) -> Box { box_around(shapes.flat_map(it => it.points())) }
+
+// The room that words take in Times, which is the usual serif where there's no Georgia.
+pub fn Shape.words_box(self) -> Box {
+  width = @font_size * F64(@words.char_list().sum(it => letter_width(it))) / 1000.0
+  at = @box()
+  left = if @anchor == "middle" { at.left - width / 2.0 } else { at.left }
+  Box {
+    left,
+    right: left + width,
+    top: at.top - 0.9 * @font_size,
+    bottom: at.top + 0.22 * @font_size,
+  }
+}
 
 // A point is inside if a ray from it crosses the outline an odd number of times.
 pub fn Shape.contains(self, x: F64, y: F64) -> Bool {
