@@ -1,7 +1,7 @@
 // The window that the audience sees, with the song's words below it.
 import markup
-import unicode
 import ./layers { Layer, window_height, window_middle, window_width }
+import ./lettering
 import ./scene { Scene }
 import ./song { Song }
 import ./svg
@@ -30,8 +30,8 @@ fn captions(song: Song) -> List<Caption> {
 }
 
 // Long words are set smaller, so that they fit.
-fn lettering(words: Str) -> Html {
-  size = F64(24 * 66) / F64(max(unicode.grapheme_count(words), 66))
+fn caption_text(words: Str) -> Html {
+  size = lettering.size_to_fit(words, window_width - 8, 24.0)
   "<text x='{window_middle}' y='{window_height + 36}' font-size='{size.to_fixed(1)}'>{words}</text>"
 }
 
@@ -112,7 +112,7 @@ pub fn still(scene: Scene, frame: Frame) -> Text {
 
   all = captions(scene.song)
   caption = all.last_where(it => it.from <= frame) else panic("a caption starts on frame 0")
-  window(scene, :still(frame), lettering(caption.words))
+  window(scene, :still(frame), caption_text(caption.words))
 }
 
 // Shows its parent from one frame until another, or for good. Html takes no data in `begin` or
@@ -128,7 +128,7 @@ pub fn animation(scene: Scene) -> Text {
   all = captions(scene.song)
   for index, caption in all {
     cue = shown(caption.from, all.get(index + 1)?.from)
-    words.push("<g display='none'>{cue}{lettering(caption.words)}</g>\n")
+    words.push("<g display='none'>{cue}{caption_text(caption.words)}</g>\n")
   }
 
   window(scene, :animated, "{words}")
