@@ -96,3 +96,11 @@ test "the labels of a cue, a pause and the start or the end don't print over eac
   rows = shapes.filter(it => it.words.starts_with("0:00.00")).map(it => it.box().bottom)
   expect rows.sorted_by(it => it) == [556.0, 572.0, 588.0]
 }
+
+test "the labels of two far landmarks that are ten paces apart don't print over each other" {
+  cues = "cue 0:05 10 far stones The Grey Wives\ncue 0:10 20 far mill The mill"
+  landscape = scene_of("length 0:20\n{cues}")
+  shapes = viewer.open(strip(landscape, landscape.grounds[Int(layers.Layer.far)])).shapes()
+  [stones, mill] = shapes.filter(it => it.words.contains("The"))[..] else panic("expected two")
+  expect stones.words_box().within(mill.words_box()).is_empty()
+}
