@@ -1,5 +1,6 @@
 // These tests hold each strip against the animation, as someone who builds the real scroll would.
-import ./samples { random_scene, scene_of }
+import random
+import ./samples { random_scene, random_words, scene_of }
 import ./show
 import ./viewer { Box, Matrix, Shape, are_alike, are_equal, have_contrast }
 
@@ -103,4 +104,54 @@ test "the labels of two far landmarks that are ten paces apart don't print over 
   shapes = viewer.open(strip(landscape, landscape.grounds[Int(layers.Layer.far)])).shapes()
   [stones, mill] = shapes.filter(it => it.words.contains("The"))[..] else panic("expected two")
   expect stones.words_box().within(mill.words_box()).is_empty()
+}
+
+// Cues that are close together or in one place, with names of any length, and pauses that overlap.
+// With no cues, the scroll may end where it starts.
+fn crowded_sheet(edit rng: random.Rng) -> Text {
+  cues = rng.below(5)
+  length = 75 * cues + 25
+  var text = "length {timing.clock(length)}\ntop-speed 20\n"
+  for cue in 0..cues {
+    place = "cue {timing.clock(75 * cue)} {10 * cue}"
+    text.add("{place} far mill {random_words(edit rng, 20)}\n")
+    if rng.below(2) == 0 { text.add("{place} near well {random_words(edit rng, 3)}\n") }
+  }
+
+  for _ in 0..rng.below(5) {
+    from = 75 * rng.between(0, cues) + rng.below(10)
+    text.add("pause {timing.clock(from)} to {timing.clock(from + 15)}\n")
+  }
+
+  text
+}
+
+test "however crowded the margin, every label is whole and has room of its own" (seed: Int) {
+  var rng = random.new(seed), heights = List<F64>()
+  landscape = scene_of(crowded_sheet(edit rng))
+  song = landscape.song
+  for ground in landscape.grounds {
+    paper = viewer.open(strip(landscape, ground))
+    shapes = paper.shapes()
+    margin = Box { ..paper.page(), top: 540.0 }
+    expect shapes.any(it => it.fill == "#fff" and it.box() == margin)
+    heights.push(margin.bottom)
+
+    labels = shapes.filter(it => not it.words.is_empty())
+    marked = song.landmarks.filter(it => ground.layer is :road or it.layer == ground.layer)
+    expect labels.size
+      == 2 + marked.size + (if ground.layer is :road { song.pauses.size } else { 0 })
+    expect marked.all(
+      it => labels.any(label => label.words == "{timing.clock(it.frame)} {it.name}")
+    )
+
+    boxes = labels.map(it => it.words_box())
+    for index, box in boxes {
+      expect box.within(margin) == box
+      expect boxes[..index].all(other => other.within(box).is_empty())
+    }
+  }
+
+  // So strips that are printed to one height are at one scale.
+  expect heights.all(it => it == heights[0])
 }
