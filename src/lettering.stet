@@ -18,7 +18,7 @@ pub fn width(words: Str, font_size: F64) -> F64 {
 }
 
 // The font size, up to `largest`, at which the words fit in `room` pixels.
-pub fn size_to_fit(words: Str, room: Int, largest: F64) -> F64 {
-  if width(words, largest) <= F64(room) { return largest }
-  (10.0 * F64(room) / width(words, 1.0)).floor() / 10.0
+pub fn size_to_fit(words: Str, room: F64, largest: F64) -> F64 {
+  if width(words, largest) <= room { return largest }
+  (10.0 * room / width(words, 1.0)).floor() / 10.0
 }

@@ -89,7 +89,7 @@ test "paint saves the animation, the sky and each strip, with its timings" with 
     near = read_file("out/strip-4-near.svg") else ""
     expect near.contains("<title>A &lt;Short&gt; Walk (near strip)</title>")
     expect near.contains("<title>The oak</title><g transform='translate(700 394)")
-    expect near.contains("<text x='700' dx='4' y='556'>0:05.00 The oak</text>")
+    expect near.contains("<text x='700' dx='4' y='556' font-size='12'>0:05.00 The oak</text>")
     expect not near.contains("The mill")
     expect (read_file("out/strip-2-far.svg") else "").contains("The mill")
   })

@@ -31,7 +31,7 @@ fn captions(song: Song) -> List<Caption> {
 
 // Long words are set smaller, so that they fit.
 fn caption_text(words: Str) -> Html {
-  size = lettering.size_to_fit(words, window_width - 8, 24.0)
+  size = lettering.size_to_fit(words, F64(window_width - 8), 24.0)
   "<text x='{window_middle}' y='{window_height + 36}' font-size='{size.to_fixed(1)}'>{words}</text>"
 }
 

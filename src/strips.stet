@@ -1,46 +1,79 @@
 // The long strips, for building a real scroll.
 import markup
 import ./ground { Ground }
-import ./layers { window_height, window_width }
+import ./layers { Layer, window_height, window_width }
+import ./lettering
 import ./scene { Scene }
+import ./song { Song }
 import ./svg
 import ./timing { Frame }
 
-const margin_height = 56
+const row_height = 16
+const min_rows = 3
+const padding = 4  // on each side of a label
 
-// A mark in the margin, under the place that's in the middle of the window on this frame.
-fn guide(scene: Scene, ground: Ground, frame: Frame, words: Str, line: Int) -> Html {
-  x = F64(layers.window_middle * 10_000 + ground.layer.shift(scene.crank.positions[frame]))
-    / 10_000.0
-  y = window_height + 16 * line
-  "<path d='M{x} {window_height}V{y}' stroke='#33303f'/><text x='{x}' dx='4' y='{y}'>{timing.clock(frame)} {words}</text>\n"
+// What's marked on a layer's strip, in order of time.
+fn timings(song: Song, layer: Layer) -> List<(Frame, Text)> {
+  var events: List<(Frame, Text)> = [(0, "start")]
+  for it in song.landmarks {
+    if it.layer == layer or layer is :road { events.push((it.frame, it.name)) }
+  }
+
+  if layer is :road {
+    for it in song.pauses { events.push((it.from, "pause until {timing.clock(it.to)}")) }
+  }
+
+  events.push((song.length, "end"))
+  events.sorted_by(((frame, _)) => frame)
+}
+
+// A mark in the margin, under the place that's in the middle of the window at its time.
+data Guide { x: F64, row: Int, label: Text, font_size: F64 }
+
+// Each label goes in the first row that has room for it.
+fn lay_out_guides(scene: Scene, ground: Ground) -> List<Guide> {
+  var guides = List<Guide>(), row_ends = List<F64>()
+  for (frame, words) in timings(scene.song, ground.layer) {
+    x = F64(layers.window_middle * 10_000 + ground.layer.shift(scene.crank.positions[frame]))
+      / 10_000.0
+    label = "{timing.clock(frame)} {words}"
+    font_size = lettering.size_to_fit(label, F64(ground.width() - 2 * padding) - x, 12.0)
+    row = row_ends.find_where(end => end <= x) else row_ends.size
+    row_ends.grow_to(row + 1, 0.0)
+    row_ends[row] = x + lettering.width(label, font_size) + F64(2 * padding)
+    guides.push(Guide { x, row, label, font_size })
+  }
+
+  guides
+}
+
+fn Guide.draw(self) -> Html {
+  y = window_height + row_height * (@row + 1)
+  "<path d='M{@x} {window_height}V{y}' stroke='#33303f'/><text x='{@x}' dx='{padding}' y='{y}' font-size='{@font_size}'>{@label}</text>\n"
+}
+
+// It's the same for every strip, so that printing them to one height keeps them at one scale.
+fn margin_height(scene: Scene) -> Int {
+  var rows = min_rows
+  for ground in scene.grounds {
+    for guide in lay_out_guides(scene, ground) { rows = max(rows, guide.row + 1) }
+  }
+
+  rows * row_height + row_height / 2
 }
 
 // The picture is clear above its ground, where the strip is cut away. Below it is a margin with the
 // timings.
 pub fn strip(scene: Scene, ground: Ground) -> Text {
-  var guides: List<Html> = [guide(scene, ground, 0, "start", 3)]
-  for it in scene.song.landmarks {
-    if it.layer == ground.layer or ground.layer is :road {
-      guides.push(guide(scene, ground, it.frame, it.name, 1))
-    }
-  }
-
-  if ground.layer is :road {
-    for it in scene.song.pauses {
-      guides.push(guide(scene, ground, it.from, "pause until {timing.clock(it.to)}", 2))
-    }
-  }
-
-  guides.push(guide(scene, ground, scene.song.length, "end", 3))
+  guides = lay_out_guides(scene, ground).map(it => it.draw())
+  margin = margin_height(scene)
   body: Html = """
-    {svg.layer(scene, ground)}<rect y='{window_height}' width='{ground.width()}' height='{margin_height}' fill='#fff'/>
-    <g font-size='12'>{guides}</g>
-
+    {svg.layer(scene, ground)}<rect y='{window_height}' width='{ground.width()}' height='{margin}' fill='#fff'/>
+    {guides}
     """
 
   title = "{scene.song.title} ({ground.layer.name} strip)".trim()
-  svg.document(title, ground.width(), window_height + margin_height, body)
+  svg.document(title, ground.width(), window_height + margin, body)
 }
 
 pub fn backdrop(scene: Scene) -> Text {

@@ -65,7 +65,7 @@ table labels_on(layer: layers.Layer) -> Str {
   :far             => "0:14.52 Mill & Weir|"
   :middle          => "0:18.00 Well|"
   :near            => "0:05.00 Oak|0:26.00 Inn|"
-  :road            => "0:05.00 Oak|0:14.52 Mill & Weir|0:18.00 Well|0:26.00 Inn|0:08.00 pause until 0:10.40|0:17.00 pause until 0:20.00|"
+  :road            => "0:05.00 Oak|0:08.00 pause until 0:10.40|0:14.52 Mill & Weir|0:17.00 pause until 0:20.00|0:18.00 Well|0:26.00 Inn|"
 }
 
 test "each timing mark is at the place that's in the middle of the window at its time" {
