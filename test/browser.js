@@ -13,17 +13,14 @@ function seconds(time) {
   return minutes * 60 + rest;
 }
 
-// Chromium gives the window, which is an <svg> inside the picture's, a clock of its own.
-function stopAt(time) {
-  for (const svg of document.querySelectorAll("svg")) {
-    svg.pauseAnimations();
-    svg.setCurrentTime(time);
-  }
+function stopAt(scroll, time) {
+  scroll.pauseAnimations();
+  scroll.setCurrentTime(time);
 }
 
 // Anything that comes later in the document is painted in front.
 function checkCue(scroll, time, name, words) {
-  stopAt(seconds(time));
+  stopAt(scroll, seconds(time));
   const landmarks = [...scroll.querySelectorAll(".landmark")];
   const landmark = landmarks.find((it) => it.firstChild.textContent === name);
   const box = landmark.getBoundingClientRect();
@@ -48,7 +45,7 @@ function checkCue(scroll, time, name, words) {
 
 function checkEnding(scroll, length) {
   const places = [0, length - 0.02, length + 60].map((time) => {
-    stopAt(time);
+    stopAt(scroll, time);
     return scroll.querySelector(".landmark").getBoundingClientRect().left;
   });
 
