@@ -372,7 +372,10 @@ fn Element.paint(self, now: Int, inherited: Shape, edit shapes: List<Shape>) {
     }
   }
 
-  for child in @children { child.paint(now, shape, edit shapes) }
+  // In Chromium an inner <svg> has a clock of its own, which setting the document's doesn't move.
+  for child in @children {
+    child.paint(if child.tag.name == "svg" { 0 } else { now }, shape, edit shapes)
+  }
 }
 
 // All that the document shows so many milliseconds after it's opened, from the back to the front.
