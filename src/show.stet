@@ -96,9 +96,11 @@ fn window(scene: Scene, showing: Showing, words: Html) -> Text {
     if layer is :road { parts.push(traveler(scene, showing)) }
   }
 
+  // An inner <svg> would clip too, but Chromium gives that a clock of its own.
   body: Html = """
-    <svg width='{window_width}' height='{window_height}'>
-    {svg.sky()}{parts}</svg>
+    <clipPath id='window'><rect width='{window_width}' height='{window_height}'/></clipPath>
+    <g clip-path='url(#window)'>
+    {svg.sky()}{parts}</g>
     <rect y='{window_height}' width='{window_width}' height='{caption_height}' fill='#2b2430'/>
     <g fill='#f7ecd2' text-anchor='middle' font-style='italic'>{words}</g>
 

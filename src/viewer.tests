@@ -171,7 +171,8 @@ fn outline_of(tag: html.Tag) -> List<Point> {
 // The tokenizer gives every name in lowercase.
 table known_attributes(element: Str) -> Str {
   "svg"              => "xmlns viewbox width height font-family"
-  "g"                => "id class transform fill font-size font-style text-anchor display"
+  "g"                => "id class transform fill font-size font-style text-anchor display clip-path"
+  "clippath"         => "id"
   "path"             => "d fill stroke"
   "ellipse"          => "cx cy rx ry fill opacity"
   "circle"           => "cx cy r fill opacity"
@@ -225,7 +226,9 @@ pub fn open(document: Str) -> Element {
 
   // XML minds the case of a name, though the tokenizer doesn't.
   lowercase = document.lower_ascii()
-  for name in ["viewBox", "linearGradient", "gradientUnits", "animateTransform", "attributeName"] {
+  for name in [
+    "viewBox", "clipPath", "linearGradient", "gradientUnits", "animateTransform", "attributeName",
+  ] {
     if document.count(name) != lowercase.count(name.lower_ascii()) { panic("{name} is misspelled") }
   }
 
@@ -350,7 +353,15 @@ pub fn Shape.contains(self, x: F64, y: F64) -> Bool {
   is_inside
 }
 
-fn Element.paint(self, now: Int, inherited: Shape, edit shapes: List<Shape>) {
+fn Element.clip_outline(self, link: Str) -> Frozen<List<Point>> {
+  clip = @children.first_where(
+    it => it.tag.name == "clippath" and link == "url(#{it.tag.get("id") else ""})"
+  ) else panic("there's no {link}")
+  if clip.children[..] is [only] and only.tag.name == "rect" { return only.outline }
+  panic("the viewer only clips to a rectangle")
+}
+
+fn Element.paint(self, root: Element, now: Int, inherited: Shape, edit shapes: List<Shape>) {
   matrix = @matrix_at(now) else return
   var shape = Shape { ..inherited, matrix: inherited.matrix.times(matrix), outline: @outline }
   if @tag.get("fill") is some(fill) { shape.fill = fill }
@@ -361,11 +372,15 @@ fn Element.paint(self, now: Int, inherited: Shape, edit shapes: List<Shape>) {
     "svg" => shape.clip = shape.clip.within(shape.box())
     "g" => {
       if @tag.get("id") is some(id) { shape.group = id }
+      if @tag.get("clip-path") is some(link) {
+        shape.clip = shape.clip.within(Shape { ..shape, outline: root.clip_outline(link) }.box())
+      }
+
       if @children.first_where(it => it.tag.name == "title") is some(title) {
         shape.title = title.words
       }
     }
-    "title" | "lineargradient" | "animatetransform" | "set" => return
+    "title" | "clippath" | "lineargradient" | "animatetransform" | "set" => return
     else => {
       shapes.push(Shape { ..shape, words: @words, opacity: number(@tag.get("opacity") else "1") })
       return
@@ -374,14 +389,14 @@ fn Element.paint(self, now: Int, inherited: Shape, edit shapes: List<Shape>) {
 
   // In Chromium an inner <svg> has a clock of its own, which setting the document's doesn't move.
   for child in @children {
-    child.paint(if child.tag.name == "svg" { 0 } else { now }, shape, edit shapes)
+    child.paint(root, if child.tag.name == "svg" { 0 } else { now }, shape, edit shapes)
   }
 }
 
 // All that the document shows so many milliseconds after it's opened, from the back to the front.
 pub fn Element.shapes(self, now: Int = 0) -> List<Shape> {
   var shapes = List<Shape>()
-  @paint(now, Shape { clip: @page(), outline: @outline }, edit shapes)
+  @paint(self, now, Shape { clip: @page(), outline: @outline }, edit shapes)
   shapes
 }
 
@@ -411,11 +426,13 @@ pub fn Element.gradient_at(self, id: Str, x: F64) -> Text {
 // Leaves only the land of each layer, which is filled with a gradient. That's quick enough to draw
 // on every frame.
 pub fn Element.remove_all_but_land(edit self) {
+  if @tag.name == "clippath" { return }
   for edit child in @children { child.remove_all_but_land() }
   @children.retain(it => match it.tag.name {
     "svg" | "g" => it.children.any(inner => inner.tag.name != "animatetransform")
     "path" => (it.tag.get("fill") else "").starts_with("url(")
-    else => it.tag.name == "animatetransform"
+    "clippath" | "animatetransform" => true
+    else => false
   })
 }
 
