@@ -20,7 +20,13 @@ type Command =
 
 Command is cli.Cli
 
-fn load(file: cli.File) -> Scene { scene.compose(sheet.read(io.read_text(file.path()))) }
+fn load(file: cli.File) -> Scene {
+  // It never hides a refusal.
+  claim if succeeds { sheet.read returned _ and scene.compose returned _ }
+  claim sheet.read.calls.size <= 1 and scene.compose.calls.size <= 1
+
+  scene.compose(sheet.read(io.read_text(file.path())))
+}
 
 // The files that `paint` saves.
 type Picture = animation | sky | strip(Layer)

@@ -60,6 +60,16 @@ pub fn compose(take song: Song) -> Scene {
     every way: List<Ticks> { not crank.plays(old song, way) }
   }
 
+  // Only the proved check refuses landmarks for cover, and it's shown each of them just once.
+  claim if fails marks.Crowded(_) {
+    marks.check_views called and marks.check_views never returned _
+  }
+
+  claim before marks.check_views(all) {
+    all.size == (old song).landmarks.size
+      and every i in 0..all.size { all[i].landmark == (old song).landmarks[i] }
+  }
+
   turning = crank.plan(song)
   var placed = List<Mark>()
   for landmark in song.landmarks { placed.push(marks.place(landmark)) }
