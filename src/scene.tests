@@ -12,3 +12,16 @@ test "the seed chooses the landscape" {
   expect first == compose(sheet.read("length 0:20\nseed 1"))
   expect first.grounds != second.grounds and first.scenery != second.scenery
 }
+
+test "no layer's hills copy those of the one behind" {
+  scene = compose(sheet.read("length 10:00\nseed {each(0..3)}"))
+
+  // Whether each hilltop is higher than the one before. There's one in every 22 heights.
+  ranges = scene.grounds[1..].map(ground => {
+    List.filled_by(20, i => ground.heights[22 * i + 33] < ground.heights[22 * i + 11])
+  })
+
+  for i in 1..ranges.size {
+    expect List.filled_by(20, j => ranges[i][j] != ranges[i - 1][j]).count(it => it) >= 3
+  }
+}

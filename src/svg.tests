@@ -97,6 +97,14 @@ test "the sea lies along the shore on each layer behind the road, and the track 
   expect track == viewer.Box { left: 0.0, right: F64(road.width()), top: 480.0, bottom: 510.0 }
 }
 
+test "a beach lines each side of a bay, from just below the waterline" {
+  scene = scene_of("length 1:00\nshore 20 to 60")
+  ground = scene.grounds[Int(each(Layer.far, Layer.middle, Layer.near))]
+  [_, beach, sea, ..] = view(scene, ground).map(it => it.box())[..] else panic("there's no bay")
+  expect sea.top == F64(ground.layer.waterline) and beach.top == sea.top + 1.0
+  expect beach.left < sea.left and sea.right < beach.right
+}
+
 // The far layer is the haziest, and its landmarks keep 86% of their color.
 test "the haze never washes a landmark out" {
   scene = parade(each("far", "middle", "near"), "meadow")
