@@ -48,7 +48,7 @@ would cover it.
 ## What's proved, checked and tested
 
 **Proved,** of the scene that the pictures are drawn from:
-- Every landmark is on its layer, with its foot in the middle of the window when the crank is at its
+- Every landmark is on its layer, with its foot halfway across the window when the crank is at its
   distance.
 - No other landmark, and no tree, house or other prop on its layer or a nearer one, overlaps it then.
 - Nearer hills, nearer waterlines, the track and the walker's body are all lower than its foot.
@@ -77,9 +77,13 @@ That the planner always passes this check is only tested.
   - Stills match the animation, and captions come on time and can be read.
   - Each strip matches its layer and is long enough, and each timing mark is where the window's
     middle is at that time.
+  - Captions and labels fit their pictures, and no label is printed over another. That's measured
+    with the widths of Times, so a much wider font may not fit.
 - That a real browser agrees. test/browser.sh plays the example in Chromium, and is skipped if
   that isn't installed. No other browser has been tried.
 - Which cues a refusal names. That's compared with an exhaustive search on small journeys.
-- That each picture is balanced about its foot, that ships are in water and the rest on land, and
-  that forests, towns and shores are where the sheet puts them.
+- That the crank keeps a steady pace where it can. The limits alone would let it stop and start.
+- That each landmark has the picture that its cue names, balanced about its foot and inside the
+  window, that ships are in water and the rest on land, and that forests, towns and shores are where
+  the sheet puts them. That an inn looks like an inn is only checked by eye.
 - Reading the sheet, the messages, and that a seed always paints the same landscape.
