@@ -1,20 +1,10 @@
 # Notes
 
 ## Open questions about the spec
-- **Is a landmark's "distance" along the road, or away from it?** It's taken as along the road, in
-  paces from the start, since only that can call for backward travel or too much speed. How far off
-  it stands is given separately, as its layer.
-- **What speed is excessive?** The spec gives no number, so the sheet may set one. It's 6 paces a
-  second otherwise. "Smooth" is taken to mean that the crank needs two seconds to go between rest
-  and that speed.
-- **What if one landmark would cover another on its cue?** Neither can move without missing its
-  cue, and neither should be dropped, so the sheet is refused and both are named.
-- **May the scroll stop where there's no pause?** It may, briefly, when tight cues make it lose time
-  next to a fast stretch. The plan keeps the limits, but isn't the gentlest one possible.
-- **What holds up the clouds on a real scroll?** They and the gulls are on the peaks' strip, above
-  its skyline, so they're lost if it's cut out and not printed on film. They could go on the sky
-  instead, where they wouldn't move.
-- **Is there any sound?** No. The singer makes it.
+- **Does the prompter show a time during the count-in?** It's taken not to, since the time is shown
+  "from FROM on". The next caption and its count are shown from the moment the file is opened.
+- **Should a very long caption wrap?** A rehearsal has to be easily read, but its caption is the
+  performance's, which stays on one row and is set smaller. That's kept, and only the prompter wraps.
 
 ## Rules that must always hold
 1. Each landmark is in the middle of the window on the very frame of its cue.
@@ -26,9 +16,17 @@
    never refused for its speed.
 6. The strips show the same landscape as the animation, for the whole song, and each timing mark is
    where the window's middle is at that time. The same sheet always paints the same pictures.
+7. On every frame, a rehearsal's window shows exactly what the performance shows at that moment of
+   the song.
+8. The prompter's count runs out on the very frame that its words become the caption.
+9. Lines, verses and the count-in never change the cranking, the landscape or which cues are refused.
 
 ## Other rules that a user would notice
-- The scroll starts at pace 0, and is at rest on the first frame and the last.
+- The scroll starts at pace 0, and is at rest on the song's first frame and its last. A rehearsal may
+  open and end in mid-roll.
+- The scroll may stop briefly where there's no pause, when tight cues make it lose time next to a
+  fast stretch. The plan keeps the limits, but isn't the gentlest one possible.
+- There's no sound. The singer makes it.
 - The animation stays on its last frame when the song ends.
 - After the last cue it keeps its pace until the song ends. A pause to the end holds that landmark.
   With no pace to keep, it strolls.
@@ -37,14 +35,27 @@
 - Cues are judged in order of time. One that's refused is left out when the later ones are judged.
   Of two on one frame, the one with fewer paces is judged first.
 - Mistakes in the sheet are reported first, then the cranking, and then landmarks that cover others.
+- If one landmark would cover another on its cue, both are named.
 - Cover is judged by the box around each picture, so two that only nearly touch may be refused.
 - A stretch that starts at pace 0 runs to the strip's left edge. The last stretch runs to the right
   edge if the journey ends in it.
 - A ship or a bridge on dry land gets a pond. Any other landmark on the shore gets an island.
 - Waters within 80 pixels of each other on a strip are joined. So ten paces of town between two
   shores show on the nearer strips, and not on the far one.
-- A caption is the cue's line, or else its name. It appears on the cue and stays until the next.
-- The road's strip is marked with every cue and pause, and the others with their own landmarks.
+- A caption is a `line`, or a cue's line or else its name. It appears on its frame and stays until
+  the next. The title is shown until the first. Those on one frame are joined by " / ": cues first,
+  then lines in the sheet's order.
+- During a count-in the caption band has only the title and the seconds left, rounded up. A caption
+  on the first frame waits until it's over.
+- A rehearsal that starts between two captions shows the earlier one from FROM on. That one isn't
+  due in the passage, so it's neither prompted nor listed.
+- The prompter's time is rounded down, and its count is rounded up. Its words are never set smaller:
+  long ones wrap, and the prompter is as tall as the passage's longest needs.
+- Capitals count in a verse's name. One that starts with a dash needs `--` before FROM.
+- `rehearse` judges the whole sheet before its other arguments. It replaces FILE, makes no folder,
+  and lists the captions only once FILE is saved.
+- On one frame, the timetable's order is start, verse, cues, lines, pauses, end.
+- The road's strip is marked with every verse, cue and pause, and the others with their own landmarks.
   A label takes the first row with room, and all six margins grow if one needs more than three rows.
 - A caption or a label that would run off its picture is set smaller.
 - `paint` replaces its eight files one at a time, and leaves the rest of the folder alone. After a
