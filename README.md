@@ -31,6 +31,7 @@ It exits with 1 if the sheet is refused, and with 2 for a wrong argument or trou
 | Line | Meaning |
 |-|-|
 | `cue TIME PACES LAYER PICTURE NAME` | A landmark, so many paces from the start. Its line of the song may follow a `\|`. |
+| `line TIME \| WORDS` | A sung line with no landmark. It's a caption, as a cue's line is. |
 | `pause TIME to TIME` | The scroll stands still. |
 | `forest PACES to PACES` | A stretch of country, which may also be `town` or `shore`. The rest is `meadow`. |
 | `length TIME` | How long the song is, up to 120:00. |

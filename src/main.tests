@@ -49,6 +49,13 @@ test "plan prints the timetable" with scenarios {
   })
 }
 
+test "the timetable has a row for each line, between the frame's cues and its pauses" {
+  lines = "line 0:00 | B\nline 0:01 | C\nline 0:00 | A"
+  song = sheet.read("length 0:01\npause 0:00 to 0:01\n{lines}\ncue 0:00 0 far oak Oak")
+  expect report.timetable(scene.compose(song)).lines()[1..8].map(row => row[22..])
+    == ["start", "Oak (far oak)", "line: B", "line: A", "pause until 0:01.00", "line: C", "end"]
+}
+
 test "each way of failing has its message and its exit code" with scenarios {
   with_tool(() => {
     expect run_command("plan impossible")

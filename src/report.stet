@@ -16,6 +16,7 @@ pub fn timetable(scene: Scene) -> Text {
     events.push((it.frame, "{it.name} ({it.layer.name} {it.sight.name})"))
   }
 
+  for it in song.lines { events.push((it.frame, "line: {it.words}")) }
   for it in song.pauses { events.push((it.from, "pause until {timing.clock(it.to)}")) }
   events.push((song.length, "end"))
   events.sort_by(((frame, _)) => frame)

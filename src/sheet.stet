@@ -1,6 +1,6 @@
 // Reads a cue sheet. README.md describes the format.
 import ./layers { Layer, Paces }
-import ./song { Country, Landmark, Pause, Sight, Song, Stretch, TopSpeed }
+import ./song { Country, Landmark, Line, Pause, Sight, Song, Stretch, TopSpeed }
 import ./timing { Frame }
 
 // All that's wrong with a sheet, with a message for each mistake.
@@ -56,6 +56,18 @@ fn read_landmark(text: Str) -> Landmark {
   }
 }
 
+fn read_sung_line(text: Str) -> Line {
+  (head, tail) = text.cut('|')
+  [time] = head.words().list() else fail mistake("expected line TIME | WORDS")
+  frame = read_time(time)
+  words = (tail else "").trim()
+  if words.is_empty() {
+    fail mistake("the line at {timing.clock(frame)} needs words after a |")
+  }
+
+  Line { frame, words }
+}
+
 fn read_pause(text: Str) -> Pause {
   [start, "to", end] = text.words().list() else fail mistake("expected pause TIME to TIME")
   from = read_time(start)
@@ -106,11 +118,12 @@ fn Draft.read_line(edit self, line: Str) {
     "seed" => @song.seed = rest.to_int() else fail mistake("the seed has to be a whole number")
     "top-speed" => @song.top_speed = read_top_speed(rest)
     "cue" => @song.landmarks.push(read_landmark(rest))
+    "line" => @song.lines.push(read_sung_line(rest))
     "pause" => @song.pauses.push(read_pause(rest))
     else => {
       country = Country.from_name(keyword) else fail mistake(
-        "a line starts with title, length, seed, top-speed, cue, pause, forest, town, shore or "
-          + "meadow, and not \"{keyword}\""
+        "a line starts with title, length, seed, top-speed, cue, line, pause, forest, town, "
+          + "shore or meadow, and not \"{keyword}\""
       )
 
       @add_stretch(read_stretch(country, rest))
@@ -123,6 +136,10 @@ fn overruns(song: Song) -> List<Text> {
   var messages = List<Text>()
   for landmark in song.landmarks {
     if landmark.frame > song.length { messages.push("{landmark.label()} comes after {ending}") }
+  }
+
+  for line in song.lines {
+    if line.frame > song.length { messages.push("{line.label()} comes after {ending}") }
   }
 
   for pause in song.pauses {

@@ -16,6 +16,8 @@ test "reads every kind of line, and sorts the cues" {
     pause 0:20 to 0:22.4
     cue 0:30 40 far ship The  Mary Ellen | She's #1 | they said
       cue 0:10 15 near oak Oak
+    line 0:40 |  Fare  thee | well
+    line 0:05|Oh
     """
 
   expect read(text) == Song {
@@ -34,6 +36,7 @@ test "reads every kind of line, and sorts the cues" {
         paces: 40,
       },
     ],
+    lines: [Line { frame: 1000, words: "Fare  thee | well" }, Line { frame: 125, words: "Oh" }],
     pauses: [Pause { from: 500, to: 560 }],
     stretches: [
       Stretch { country: :forest, from: 0, to: 20 },
@@ -58,6 +61,10 @@ table BadLine | line: Str                    | hint: Str {
   huge        | "cue 0:10 1000001 far oak A" | "up to 1000000"
   layer       | "cue 0:10 5 road oak A"      | "use near, middle or far"
   sight       | "cue 0:10 5 far yak A"       | "use oak, stones,"
+  no_words    | "line 0:10 |  "              | "the line at 0:10.00 needs words"
+  bare_line   | "line 0:10"                  | "the line at 0:10.00 needs words"
+  no_bar      | "line 0:10 Oh"               | "expected line TIME | WORDS"
+  line_time   | "line 10 | Oh"               | "\"10\" isn't a time"
   half_pause  | "pause 0:10"                 | "expected pause"
   no_pause    | "pause 0:10 to 0:10.01"      | "at least one frame"
   no_stretch  | "town 9 to 9"                | "has to end after it starts"
@@ -79,6 +86,11 @@ test "everything has to fit in the song" {
     "\"A\" (0:11.00, pace 1) comes after the song ends at 0:10.00",
     "the pause at 0:09.00 goes on after the song ends at 0:10.00",
   ]
+}
+
+test "a line may be on the song's last frame, but no later" {
+  expect mistakes_in("line 0:10 | Home\nline 0:10.04 | Too late\nlength 0:10")
+    == ["the line \"Too late\" (0:10.04) comes after the song ends at 0:10.00"]
 }
 
 test "a damaged sheet is read or refused, with no panic" (position: u16, patch: Text) {

@@ -1,33 +1,14 @@
 // The window that the audience sees, with the song's words below it.
 import markup
+import ./captions { Caption }
 import ./layers { Layer, window_height, window_middle, window_width }
 import ./lettering
 import ./scene { Scene }
-import ./song { Song }
 import ./svg
 import ./timing { Frame }
 import ./walker
 
 const caption_height = 56
-
-// Words that are shown from this frame until the next caption's.
-data Caption { from: Frame, words: Text }
-
-// The title comes first. Cues on the same frame share a caption.
-fn captions(song: Song) -> List<Caption> {
-  var all = List<Caption>()
-  for it in song.landmarks {
-    words = if it.lyric.is_empty() { it.name } else { it.lyric }
-    if edit all.last() is some(last) and last.from == it.frame {
-      last.words.add(" / {words}")
-    } else {
-      all.push(Caption { from: it.frame, words })
-    }
-  }
-
-  if all.first()?.from != 0 { all.insert(0, Caption { from: 0, words: song.title }) }
-  all
-}
 
 // Long words are set smaller, so that they fit.
 fn caption_text(words: Str) -> Html {
@@ -112,9 +93,7 @@ fn window(scene: Scene, showing: Showing, words: Html) -> Text {
 pub fn still(scene: Scene, frame: Frame) -> Text {
   require frame <= scene.song.length
 
-  all = captions(scene.song)
-  caption = all.last_where(it => it.from <= frame) else panic("a caption starts on frame 0")
-  window(scene, :still(frame), caption_text(caption.words))
+  window(scene, :still(frame), caption_text(captions.words_at(scene.song, frame)))
 }
 
 // Shows its parent from one frame until another, or for good. Html takes no data in `begin` or
@@ -126,10 +105,10 @@ fn shown(from: Frame, until: Frame?) -> Html {
 
 // Plays the song once, from when the file is opened, and stays on the last frame.
 pub fn animation(scene: Scene) -> Text {
-  var words = List<Html>()
-  all = captions(scene.song)
+  var words = List<Html>(), all = captions.sung(scene.song)
+  if all.first()?.frame != 0 { all.insert(0, Caption { frame: 0, words: scene.song.title }) }
   for index, caption in all {
-    cue = shown(caption.from, all.get(index + 1)?.from)
+    cue = shown(caption.frame, all.get(index + 1)?.frame)
     words.push("<g display='none'>{cue}{caption_text(caption.words)}</g>\n")
   }
 

@@ -150,6 +150,23 @@ test "each caption lasts until the next, and cues on one frame share theirs" {
   expect captions == ["T", "T", "Hey / B", "Hey / B", "C", "C"]
 }
 
+test "a line is a caption, and on a cue's frame it follows the cue, in the sheet's order" {
+  lines = "line 0:05 | Z\nline 0:09 | Last\nline 0:05 | Y\nline 0:02 | First"
+  landscape = scene_of("title T\nlength 0:09\n{lines}\ncue 0:05 9 far mill A")
+  player = viewer.open(animation(landscape))
+  for (frame, words) in [
+    (49, "T"),
+    (50, "First"),
+    (124, "First"),
+    (125, "A / Z / Y"),
+    (224, "A / Z / Y"),
+    (225, "Last"),
+  ] {
+    expect viewer.words_in(player.shapes(frame * frame_millis)) == [words]
+    expect viewer.words_in(viewer.open(still(landscape, frame)).shapes()) == [words]
+  }
+}
+
 test "a cue on the first frame takes the title's place" {
   landscape = scene_of("title T\nlength 0:01\ncue 0:00 0 far oak A")
   expect animation(landscape).count("<text") == 1

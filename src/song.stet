@@ -25,6 +25,9 @@ pub data Landmark {
   paces: Paces,  // its distance along the road
 } where layer.takes_landmarks()
 
+// A line of the song that has no landmark.
+pub data Line { frame: Frame, words: Text }
+
 // The scroll shows the same picture from the first of these frames to the second.
 pub data Pause { from: Frame, to: Frame } where from < to
 
@@ -42,6 +45,7 @@ pub data Song {
   seed: Int = 1,
   top_speed: TopSpeed = 6,
   landmarks: List<Landmark> = [],  // in the order of their cues
+  lines: List<Line> = [],          // in the sheet's order
   pauses: List<Pause> = [],
   stretches: List<Stretch> = [],
 }
@@ -52,3 +56,5 @@ pub spec fn Song.is_in_order(self) -> Bool {
 
 // Says which landmark a message is about.
 pub fn Landmark.label(self) -> Text { "\"{@name}\" ({timing.clock(@frame)}, pace {@paces})" }
+
+pub fn Line.label(self) -> Text { "the line \"{@words}\" ({timing.clock(@frame)})" }

@@ -338,6 +338,10 @@ pub fn Shape.words_box(self) -> Box {
   }
 }
 
+pub fn words_in(shapes: [Shape]) -> List<Text> {
+  shapes.map(it => it.words).filter(it => not it.is_empty())
+}
+
 // A point is inside if a ray from it crosses the outline an odd number of times.
 pub fn Shape.contains(self, x: F64, y: F64) -> Bool {
   points = @points()
