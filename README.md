@@ -32,6 +32,7 @@ It exits with 1 if the sheet is refused, and with 2 for a wrong argument or trou
 |-|-|
 | `cue TIME PACES LAYER PICTURE NAME` | A landmark, so many paces from the start. Its line of the song may follow a `\|`. |
 | `line TIME \| WORDS` | A sung line with no landmark. It's a caption, as a cue's line is. |
+| `verse TIME NAME` | A verse, which lasts until the next. It's marked on the road's strip. Its name and its time are its own, and its name can't read as a time. |
 | `pause TIME to TIME` | The scroll stands still. |
 | `forest PACES to PACES` | A stretch of country, which may also be `town` or `shore`. The rest is `meadow`. |
 | `length TIME` | How long the song is, up to 120:00. |

@@ -49,11 +49,33 @@ test "plan prints the timetable" with scenarios {
   })
 }
 
-test "the timetable has a row for each line, between the frame's cues and its pauses" {
-  lines = "line 0:00 | B\nline 0:01 | C\nline 0:00 | A"
-  song = sheet.read("length 0:01\npause 0:00 to 0:01\n{lines}\ncue 0:00 0 far oak Oak")
-  expect report.timetable(scene.compose(song)).lines()[1..8].map(row => row[22..])
-    == ["start", "Oak (far oak)", "line: B", "line: A", "pause until 0:01.00", "line: C", "end"]
+test "on one frame, the timetable's order is start, verse, cues, lines, pauses and end" {
+  words = "line 0:00 | B\nline 0:01 | C\nline 0:00 | A\nverse 0:01 Two\nverse 0:00 One"
+  song = sheet.read("length 0:01\npause 0:00 to 0:01\n{words}\ncue 0:00 0 far oak Oak")
+  expect report.timetable(scene.compose(song)).lines()[1..10].map(row => row[22..]) == [
+    "start",
+    "verse: One",
+    "Oak (far oak)",
+    "line: B",
+    "line: A",
+    "pause until 0:01.00",
+    "verse: Two",
+    "line: C",
+    "end",
+  ]
+}
+
+test "two verses with one name are a mistake in the sheet" with scenarios {
+  with_tool(() => {
+    scenarios.write_file(
+      "twice",
+      "length 1:00\nverse 0:10 Chorus\nverse 0:25 Two\nverse 0:40 Chorus\n",
+    )
+    expect run_command("plan twice") == CommandResult {
+      exit_code: 1,
+      stderr: "scroll: the verse \"Chorus\" (0:40.00) has the same name as the verse \"Chorus\" (0:10.00)\n",
+    }
+  })
 }
 
 test "each way of failing has its message and its exit code" with scenarios {

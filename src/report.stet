@@ -12,6 +12,7 @@ pub fn timetable(scene: Scene) -> Text {
   crank = scene.crank
   var events = List<(Frame, Text)>()
   events.push((0, "start"))
+  for it in song.verses { events.push((it.frame, "verse: {it.name}")) }
   for it in song.landmarks {
     events.push((it.frame, "{it.name} ({it.layer.name} {it.sight.name})"))
   }

@@ -1,6 +1,6 @@
 // Reads a cue sheet. README.md describes the format.
 import ./layers { Layer, Paces }
-import ./song { Country, Landmark, Line, Pause, Sight, Song, Stretch, TopSpeed }
+import ./song { Country, Landmark, Line, Pause, Sight, Song, Stretch, TopSpeed, Verse }
 import ./timing { Frame }
 
 // All that's wrong with a sheet, with a message for each mistake.
@@ -68,6 +68,21 @@ fn read_sung_line(text: Str) -> Line {
   Line { frame, words }
 }
 
+fn read_verse(text: Str) -> Verse {
+  words = text.words().list()
+  time = words.first() else fail mistake("expected verse TIME NAME")
+  verse = Verse { frame: read_time(time), name: words[1..].join(" ") }
+  if verse.name.is_empty() {
+    fail mistake("the verse at {timing.clock(verse.frame)} needs a name")
+  }
+
+  if timing.parse(verse.name) is not none {
+    fail mistake("{verse.label()} has a name that reads as a time")
+  }
+
+  verse
+}
+
 fn read_pause(text: Str) -> Pause {
   [start, "to", end] = text.words().list() else fail mistake("expected pause TIME to TIME")
   from = read_time(start)
@@ -119,11 +134,12 @@ fn Draft.read_line(edit self, line: Str) {
     "top-speed" => @song.top_speed = read_top_speed(rest)
     "cue" => @song.landmarks.push(read_landmark(rest))
     "line" => @song.lines.push(read_sung_line(rest))
+    "verse" => @song.verses.push(read_verse(rest))
     "pause" => @song.pauses.push(read_pause(rest))
     else => {
       country = Country.from_name(keyword) else fail mistake(
-        "a line starts with title, length, seed, top-speed, cue, line, pause, forest, town, "
-          + "shore or meadow, and not \"{keyword}\""
+        "a line starts with title, length, seed, top-speed, cue, line, verse, pause, forest, "
+          + "town, shore or meadow, and not \"{keyword}\""
       )
 
       @add_stretch(read_stretch(country, rest))
@@ -142,10 +158,31 @@ fn overruns(song: Song) -> List<Text> {
     if line.frame > song.length { messages.push("{line.label()} comes after {ending}") }
   }
 
+  for verse in song.verses {
+    if verse.frame > song.length { messages.push("{verse.label()} comes after {ending}") }
+  }
+
   for pause in song.pauses {
     if pause.to > song.length {
       messages.push("the pause at {timing.clock(pause.from)} goes on after {ending}")
     }
+  }
+
+  messages
+}
+
+// No two verses may share a name or a frame.
+fn clashes(verses: [Verse]) -> List<Text> {
+  var by_name = Map<Text, Verse>(), by_frame = Map<Int, Verse>(), messages = List<Text>()
+  for verse in verses {
+    if by_name.get(verse.name) is some(other) {
+      messages.push("{verse.label()} has the same name as {other.label()}")
+    } else if by_frame.get(verse.frame) is some(other) {
+      messages.push("{verse.label()} starts on the same frame as {other.label()}")
+    }
+
+    by_name[verse.name] = verse
+    by_frame[verse.frame] = verse
   }
 
   messages
@@ -164,6 +201,7 @@ pub fn read(text: Str) -> Song {
   }
 
   if draft.song.length > 0 { messages.append(overruns(draft.song)) }
+  messages.append(clashes(draft.song.verses))
   if not messages.is_empty() { fail Mistakes { messages } }
 
   draft.song.landmarks.sort_by(landmark => (landmark.frame, landmark.paces))

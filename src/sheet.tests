@@ -18,6 +18,8 @@ test "reads every kind of line, and sorts the cues" {
       cue 0:10 15 near oak Oak
     line 0:40 |  Fare  thee | well
     line 0:05|Oh
+    verse 0:30   The   last one
+    verse 0:00 1
     """
 
   expect read(text) == Song {
@@ -37,6 +39,7 @@ test "reads every kind of line, and sorts the cues" {
       },
     ],
     lines: [Line { frame: 1000, words: "Fare  thee | well" }, Line { frame: 125, words: "Oh" }],
+    verses: [Verse { frame: 750, name: "The last one" }, Verse { frame: 0, name: "1" }],
     pauses: [Pause { from: 500, to: 560 }],
     stretches: [
       Stretch { country: :forest, from: 0, to: 20 },
@@ -65,6 +68,10 @@ table BadLine | line: Str                    | hint: Str {
   bare_line   | "line 0:10"                  | "the line at 0:10.00 needs words"
   no_bar      | "line 0:10 Oh"               | "expected line TIME | WORDS"
   line_time   | "line 10 | Oh"               | "\"10\" isn't a time"
+  bare_verse  | "verse"                      | "expected verse TIME NAME"
+  nameless    | "verse 0:10"                 | "the verse at 0:10.00 needs a name"
+  verse_time  | "verse Two"                  | "\"Two\" isn't a time"
+  time_name   | "verse 0:10 3:16"            | "\"3:16\" (0:10.00) has a name that reads as a time"
   half_pause  | "pause 0:10"                 | "expected pause"
   no_pause    | "pause 0:10 to 0:10.01"      | "at least one frame"
   no_stretch  | "town 9 to 9"                | "has to end after it starts"
@@ -91,6 +98,17 @@ test "everything has to fit in the song" {
 test "a line may be on the song's last frame, but no later" {
   expect mistakes_in("line 0:10 | Home\nline 0:10.04 | Too late\nlength 0:10")
     == ["the line \"Too late\" (0:10.04) comes after the song ends at 0:10.00"]
+}
+
+test "each verse is inside the song, with a name and a frame of its own" {
+  expect mistakes_in("length 0:10\nverse 0:10 A\nverse 0:09.96 a\nverse 0:00 3:16 AM").is_empty()
+  expect mistakes_in("verse 0:10.04 Coda\nlength 0:10")
+    == ["the verse \"Coda\" (0:10.04) comes after the song ends at 0:10.00"]
+  expect mistakes_in("length 0:10\nverse 0:01 A B\nverse 0:02 C\nverse 0:03 A  B\nverse 0:02.01 D")
+    == [
+      "the verse \"A B\" (0:03.00) has the same name as the verse \"A B\" (0:01.00)",
+      "the verse \"D\" (0:02.00) starts on the same frame as the verse \"C\" (0:02.00)",
+    ]
 }
 
 test "a damaged sheet is read or refused, with no panic" (position: u16, patch: Text) {

@@ -28,6 +28,9 @@ pub data Landmark {
 // A line of the song that has no landmark.
 pub data Line { frame: Frame, words: Text }
 
+// It lasts from this frame until the next verse.
+pub data Verse { frame: Frame, name: Text }
+
 // The scroll shows the same picture from the first of these frames to the second.
 pub data Pause { from: Frame, to: Frame } where from < to
 
@@ -46,6 +49,7 @@ pub data Song {
   top_speed: TopSpeed = 6,
   landmarks: List<Landmark> = [],  // in the order of their cues
   lines: List<Line> = [],          // in the sheet's order
+  verses: List<Verse> = [],        // in the sheet's order
   pauses: List<Pause> = [],
   stretches: List<Stretch> = [],
 }
@@ -58,3 +62,4 @@ pub spec fn Song.is_in_order(self) -> Bool {
 pub fn Landmark.label(self) -> Text { "\"{@name}\" ({timing.clock(@frame)}, pace {@paces})" }
 
 pub fn Line.label(self) -> Text { "the line \"{@words}\" ({timing.clock(@frame)})" }
+pub fn Verse.label(self) -> Text { "the verse \"{@name}\" ({timing.clock(@frame)})" }

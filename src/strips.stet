@@ -15,6 +15,10 @@ const padding = 4  // on each side of a label
 // What's marked on a layer's strip, in order of time.
 fn timings(song: Song, layer: Layer) -> List<(Frame, Text)> {
   var events: List<(Frame, Text)> = [(0, "start")]
+  if layer is :road {
+    for it in song.verses { events.push((it.frame, "verse: {it.name}")) }
+  }
+
   for it in song.landmarks {
     if it.layer == layer or layer is :road { events.push((it.frame, it.name)) }
   }

@@ -58,6 +58,9 @@ const ballad = """
   pause 0:17 to 0:20
   cue 0:18 36 middle well Well
   cue 0:26 50 near inn Inn
+  verse 0:26 Two
+  line 0:12 | On no strip
+  verse 0:02 One
   """
 
 table labels_on(layer: layers.Layer) -> Str {
@@ -65,7 +68,7 @@ table labels_on(layer: layers.Layer) -> Str {
   :far             => "0:14.52 Mill & Weir|"
   :middle          => "0:18.00 Well|"
   :near            => "0:05.00 Oak|0:26.00 Inn|"
-  :road            => "0:05.00 Oak|0:08.00 pause until 0:10.40|0:14.52 Mill & Weir|0:17.00 pause until 0:20.00|0:18.00 Well|0:26.00 Inn|"
+  :road            => "0:02.00 verse: One|0:05.00 Oak|0:08.00 pause until 0:10.40|0:14.52 Mill & Weir|0:17.00 pause until 0:20.00|0:18.00 Well|0:26.00 verse: Two|0:26.00 Inn|"
 }
 
 test "each timing mark is at the place that's in the middle of the window at its time" {
@@ -115,6 +118,10 @@ fn crowded_sheet(edit rng: random.Rng) -> Text {
   for cue in 0..cues {
     place = "cue {timing.clock(75 * cue)} {10 * cue}"
     text.add("{place} far mill {random_words(edit rng, 20)}\n")
+    if rng.below(2) == 0 {
+      text.add("verse {timing.clock(75 * cue)} {cue} {random_words(edit rng, 9)}\n")
+    }
+
     if rng.below(2) == 0 { text.add("{place} near well {random_words(edit rng, 3)}\n") }
   }
 
@@ -140,7 +147,9 @@ test "however crowded the margin, every label is whole and has room of its own" 
     labels = shapes.filter(it => not it.words.is_empty())
     marked = song.landmarks.filter(it => ground.layer is :road or it.layer == ground.layer)
     expect labels.size
-      == 2 + marked.size + (if ground.layer is :road { song.pauses.size } else { 0 })
+      == 2
+        + marked.size
+        + (if ground.layer is :road { song.pauses.size + song.verses.size } else { 0 })
     expect marked.all(
       it => labels.any(label => label.words == "{timing.clock(it.frame)} {it.name}")
     )
