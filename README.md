@@ -8,7 +8,7 @@ on its line of the song. It writes an animated SVG, and the long strips for buil
     out/scroll paint examples/lantern-road.txt tmp/lantern         # save the pictures
     out/scroll still examples/lantern-road.txt 0:48 > tmp/bridge.svg
 
-Open tmp/lantern/scroll.svg in a browser, and it plays once from the start. Beside it are sky.svg,
+Open tmp/lantern/scroll.svg in a browser, and it counts in and plays once. Beside it are sky.svg,
 which stays still, and six strips, numbered from the back. Each has its timings in a margin. Print
 them all at one scale, for a window as wide as the sky, and gear them 3 : 8 : 14 : 22 : 30 : 42.
 Those are the pixels that each moves for one pace.
@@ -36,6 +36,7 @@ It exits with 1 if the sheet is refused, and with 2 for a wrong argument or trou
 | `pause TIME to TIME` | The scroll stands still. |
 | `forest PACES to PACES` | A stretch of country, which may also be `town` or `shore`. The rest is `meadow`. |
 | `length TIME` | How long the song is, up to 120:00. |
+| `count-in SECONDS` | How long the animation holds its first frame, under the title and a countdown. It's from 0 to 30, and 0 if left out. No other time includes it. |
 | `top-speed N` | The fastest cranking, from 1 to 20 paces a second. It's 6 if left out, and a stroll is 2. |
 | `seed N` | Chooses the hills, trees and houses. |
 

@@ -1,5 +1,6 @@
 // These tests run the real main on a simulated machine.
 import server/scenarios { CommandResult, read_file, run_command }
+import ./samples { ferry }
 
 const walk = """
   title A <Short> Walk
@@ -26,6 +27,7 @@ const impossible_report = """
 fn with_tool(scene: fn()) {
   files = [
     ("walk", walk),
+    ("ferry", ferry),
     ("impossible", impossible),
     ("typo", "length 1:00\npause 5\nseed \u{1b}"),
   ]
@@ -46,6 +48,37 @@ test "plan prints the timetable" with scenarios {
 
   with_tool(() => {
     expect run_command("plan walk") == CommandResult { stdout: timetable }
+  })
+}
+
+test "the timetable has verses and lines at the song's own times, and then the count-in"
+    with scenarios {
+  timetable = """
+       time  pace  speed  what
+    0:00.00   0.0    0.0  start
+    0:00.00   0.0    0.0  verse: One
+    0:04.00   7.6    2.1  line: I rose before the sun
+    0:10.00  20.0    1.8  The well (near well)
+    0:20.00  37.6    0.0  verse: Two
+    0:20.00  37.6    0.0  line: The road was long
+    0:20.00  37.6    0.0  pause until 0:24.00
+    0:30.00  48.0    1.8  The mill (middle mill)
+    0:30.00  48.0    1.8  line: (softly)
+    0:30.00  48.0    1.8  line: The sails went round
+    0:39.96  67.9    1.8  line: Oh
+    0:40.00  68.0    1.8  verse: Last verse
+    0:40.00  68.0    1.8  The keep (far castle)
+    0:56.00  96.0    0.0  The ferry (near ship)
+    0:56.00  96.0    0.0  pause until 1:00.00
+    1:00.00  96.0    0.0  line: Home
+    1:00.00  96.0    0.0  end
+    The fastest cranking is 2.1 paces a second.
+    The count-in lasts 0:03.00.
+
+    """
+
+  with_tool(() => {
+    expect run_command("plan ferry") == CommandResult { stdout: timetable }
   })
 }
 

@@ -2,6 +2,7 @@
 import unicode
 import ./crank { unit_speed }
 import ./layers { ticks_per_pace }
+import ./playback
 import ./scene { Scene }
 import ./timing { Frame }
 
@@ -33,6 +34,11 @@ pub fn timetable(scene: Scene) -> Text {
 
   var fastest = 0
   for frame in 0..=song.length { fastest = max(fastest, crank.speed(frame)) }
-  unicode.format_table(rows, [:right, :right, :right])
-    + "The fastest cranking is {in_units(fastest, unit_speed)} paces a second.\n"
+  var text = unicode.format_table(rows, [:right, :right, :right])
+  text.add("The fastest cranking is {in_units(fastest, unit_speed)} paces a second.\n")
+  if song.count_in > 0 {
+    text.add("The count-in lasts {timing.clock(playback.performance(song).start())}.\n")
+  }
+
+  text
 }

@@ -7,6 +7,27 @@ import ./timing
 
 pub fn scene_of(text: Str) -> Scene { scene.compose(sheet.read(text)) }
 
+pub const ferry = """
+  title The Ferry
+  length 1:00
+  count-in 3
+  verse 0:40 Last   verse
+  verse 0:00 One
+  verse 0:20 Two
+  line 0:04 | I rose before the sun
+  cue 0:10 20 near well The well | And drank at Mary's well
+  line 0:20 | The road was long
+  pause 0:20 to 0:24
+  line 0:30 | (softly)
+  cue 0:30 48 middle mill The mill
+  line 0:30 | The sails went round
+  line 0:39.96 | Oh
+  cue 0:40 68 far castle The keep | I saw the keep
+  cue 0:56 96 near ship The ferry | And the ferry took me home
+  pause 0:56 to 1:00
+  line 1:00 | Home
+  """
+
 // Thirty seconds, with four cues and a pause from frame 275 to 300.
 pub fn random_scene(seed: Int) -> Scene {
   var rng = random.new(seed), paces = 0

@@ -1,6 +1,6 @@
 // Reads a cue sheet. README.md describes the format.
 import ./layers { Layer, Paces }
-import ./song { Country, Landmark, Line, Pause, Sight, Song, Stretch, TopSpeed, Verse }
+import ./song { CountIn, Country, Landmark, Line, Pause, Sight, Song, Stretch, TopSpeed, Verse }
 import ./timing { Frame }
 
 // All that's wrong with a sheet, with a message for each mistake.
@@ -32,6 +32,14 @@ fn read_sight(word: Str) -> Sight {
 fn read_top_speed(word: Str) -> TopSpeed {
   if word.parse_digits(10) is some(number) and TopSpeed.of(number) is some(speed) { return speed }
   fail mistake("the top speed has to be a whole number of paces a second, from 1 to 20")
+}
+
+fn read_count_in(word: Str) -> CountIn {
+  if word.parse_digits(10) is some(number) and CountIn.of(number) is some(seconds) {
+    return seconds
+  }
+
+  fail mistake("the count-in has to be a whole number of seconds, from 0 to {timing.max_count_in}")
 }
 
 fn read_length(word: Str) -> Frame {
@@ -122,7 +130,7 @@ fn Draft.read_line(edit self, line: Str) {
   keyword = line.words().first() else return
   if keyword.starts_with("#") { return }
   rest = line.trim().trim_prefix(keyword).trim()
-  if keyword is "title" | "length" | "seed" | "top-speed" {
+  if keyword is "title" | "length" | "seed" | "top-speed" | "count-in" {
     if @keywords.has(keyword) { fail mistake("the {keyword} was already given") }
     @keywords.add(keyword)
   }
@@ -132,14 +140,15 @@ fn Draft.read_line(edit self, line: Str) {
     "length" => @song.length = read_length(rest)
     "seed" => @song.seed = rest.to_int() else fail mistake("the seed has to be a whole number")
     "top-speed" => @song.top_speed = read_top_speed(rest)
+    "count-in" => @song.count_in = read_count_in(rest)
     "cue" => @song.landmarks.push(read_landmark(rest))
     "line" => @song.lines.push(read_sung_line(rest))
     "verse" => @song.verses.push(read_verse(rest))
     "pause" => @song.pauses.push(read_pause(rest))
     else => {
       country = Country.from_name(keyword) else fail mistake(
-        "a line starts with title, length, seed, top-speed, cue, line, verse, pause, forest, "
-          + "town, shore or meadow, and not \"{keyword}\""
+        "a line starts with title, length, seed, top-speed, count-in, cue, line, verse, pause, "
+          + "forest, town, shore or meadow, and not \"{keyword}\""
       )
 
       @add_stretch(read_stretch(country, rest))

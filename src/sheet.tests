@@ -11,6 +11,7 @@ test "reads every kind of line, and sorts the cues" {
 
     seed -3
     top-speed 9
+    count-in 30
     forest 0 to 20
     shore 20 to 45
     pause 0:20 to 0:22.4
@@ -27,6 +28,7 @@ test "reads every kind of line, and sorts the cues" {
     length: 1500,
     seed: -3,
     top_speed: 9,
+    count_in: 30,
     landmarks: [
       Landmark { name: "Oak", sight: :oak, layer: :near, frame: 250, paces: 15 },
       Landmark {
@@ -58,6 +60,10 @@ table BadLine | line: Str                    | hint: Str {
   seed        | "seed x"                     | "the seed has to be"
   no_speed    | "top-speed 0"                | "from 1 to 20"
   high_speed  | "top-speed 21"               | "from 1 to 20"
+  long_count  | "count-in 31"                | "from 0 to 30"
+  minus_count | "count-in -1"                | "from 0 to 30"
+  part_count  | "count-in 1.5"               | "a whole number of seconds"
+  bare_count  | "count-in"                   | "a whole number of seconds"
   no_name     | "cue 0:10 5 far oak | Words" | "expected cue TIME"
   time        | "cue 10 5 far oak A"         | "\"10\" isn't a time"
   negative    | "cue 0:10 -5 far oak A"      | "\"-5\" isn't a whole number"
@@ -93,6 +99,12 @@ test "everything has to fit in the song" {
     "\"A\" (0:11.00, pace 1) comes after the song ends at 0:10.00",
     "the pause at 0:09.00 goes on after the song ends at 0:10.00",
   ]
+}
+
+test "the count-in is given once at most, even if it's 0" {
+  expect read("length 0:10\ncount-in 0") == read("length 0:10")
+  expect mistakes_in("length 0:10\ncount-in 0\ncount-in 0")
+    == ["line 3: the count-in was already given"]
 }
 
 test "a line may be on the song's last frame, but no later" {

@@ -1,23 +1,26 @@
 // The window that the audience sees, with the song's words below it.
 import markup
-import ./captions { Caption }
+import ./captions
 import ./layers { Layer, window_height, window_middle, window_width }
 import ./lettering
+import ./playback { Playback }
 import ./scene { Scene }
+import ./song { Song }
 import ./svg
-import ./timing { Frame }
+import ./timing { Elapsed, Frame }
 import ./walker
 
 const caption_height = 56
+const side_width = 96  // the room for a number beside a band's words
 
 // Long words are set smaller, so that they fit.
-fn caption_text(words: Str) -> Html {
-  size = lettering.size_to_fit(words, F64(window_width - 8), 24.0)
+fn caption_text(words: Str, margin: Int = 4) -> Html {
+  size = lettering.size_to_fit(words, F64(window_width - 2 * margin), 24.0)
   "<text x='{window_middle}' y='{window_height + 36}' font-size='{size.to_fixed(1)}'>{words}</text>"
 }
 
-// What a document shows: one frame, or the whole song.
-type Showing = still(Frame) | animated
+// What a document shows: one frame, or each in its turn.
+type Showing = still(Frame) | animated(Playback)
 type Transform = translate | rotate
 type FourPlaces = Decimal(4)
 
@@ -30,30 +33,32 @@ fn decimals(numbers: [Int]) -> Text {
 // A group that has the transform `numbers_at(frame)` on each frame. An animation has a value for
 // every frame, evenly spaced in time, and a viewer that can't animate shows the first.
 fn moving(
-  scene: Scene,
   showing: Showing,
   kind: Transform,
   content: Html,
   numbers_at: fn(Frame) -> List<Int>,
 ) -> Html {
-  if showing is :still(frame) {
-    return "<g transform='{kind.name}({decimals(numbers_at(frame))})'>\n{content}</g>"
+  playing = match showing {
+    :still(frame) =>
+      return "<g transform='{kind.name}({decimals(numbers_at(frame))})'>\n{content}</g>"
+    :animated(it) => it
   }
 
   // Html takes no data in `values`. These are only digits, which need no escaping.
-  values = List.filled_by(scene.song.length + 1, frame => decimals(numbers_at(frame))).join(";")
+  end = playing.elapsed_at(playing.to)
+  values = List.filled_by(end + 1, now => decimals(numbers_at(playing.frame_at(now))))
   motion = markup.any_html(
     "<animateTransform attributeName='transform' type='{kind.name}' fill='freeze' "
-      + "dur='{timing.millis(scene.song.length)}ms' values='{values}'/>"
+      + "dur='{timing.millis(end)}ms' values='{values.join(";")}'/>"
   )
 
-  "<g transform='{kind.name}({decimals(numbers_at(0))})'>{motion}\n{content}</g>"
+  "<g transform='{kind.name}({values[0]})'>{motion}\n{content}</g>"
 }
 
 fn traveler(scene: Scene, showing: Showing) -> Html {
   var legs = List<Html>()
   for side in [-1, 1] {
-    legs.push(moving(scene, showing, :rotate, svg.shapes(walker.leg().shapes), frame => {
+    legs.push(moving(showing, :rotate, svg.shapes(walker.leg().shapes), frame => {
       [side * walker.swing(scene.crank, frame) * 10_000, 0, walker.hip_height * 10_000]
     }))
   }
@@ -69,7 +74,7 @@ fn window(scene: Scene, showing: Showing, words: Html) -> Text {
   var parts = List<Html>()
   for ground in scene.grounds {
     layer = ground.layer
-    strip = moving(scene, showing, :translate, svg.layer(scene, ground), frame => {
+    strip = moving(showing, :translate, svg.layer(scene, ground), frame => {
       [-layer.shift(scene.crank.positions[frame])]
     })
 
@@ -96,21 +101,41 @@ pub fn still(scene: Scene, frame: Frame) -> Text {
   window(scene, :still(frame), caption_text(captions.words_at(scene.song, frame)))
 }
 
-// Shows its parent from one frame until another, or for good. Html takes no data in `begin` or
-// `end`, so this is written out, from digits alone.
-fn shown(from: Frame, until: Frame?) -> Html {
+// Shows its content from one moment until another, or for good. Html takes no data in `begin` or
+// `end`, so those are written out, from digits alone.
+fn shown(from: Elapsed, until: Elapsed?, content: Html) -> Html {
   end = if until is some(frame) { " end='{timing.millis(frame)}ms'" } else { "" }
-  markup.any_html("<set attributeName='display' to='inline' begin='{timing.millis(from)}ms'{end}/>")
+  cue = markup.any_html(
+    "<set attributeName='display' to='inline' begin='{timing.millis(from)}ms'{end}/>"
+  )
+
+  "<g display='none'>{cue}{content}</g>\n"
 }
 
-// Plays the song once, from when the file is opened, and stays on the last frame.
-pub fn animation(scene: Scene) -> Text {
-  var words = List<Html>(), all = captions.sung(scene.song)
-  if all.first()?.frame != 0 { all.insert(0, Caption { frame: 0, words: scene.song.title }) }
-  for index, caption in all {
-    cue = shown(caption.frame, all.get(index + 1)?.frame)
-    words.push("<g display='none'>{cue}{caption_text(caption.words)}</g>\n")
+// The seconds that are left before `until`, at the right of a band.
+fn countdown(from: Elapsed, until: Elapsed, y: Int, font_size: Int) -> Html {
+  counts = playback.countdown(from, until).map(it => {
+    x = window_width - side_width / 2
+    shown(it.from, it.until, "<text x='{x}' y='{y}' font-size='{font_size}'>{it.seconds}</text>")
+  })
+
+  "{counts}"
+}
+
+// The title and the count, and then each caption in its turn.
+fn caption_band(song: Song, playing: Playback) -> Html {
+  var parts = List<Html>()
+  if playing.count_in > 0 {
+    parts.push(shown(0, playing.start(), caption_text(song.title, margin: side_width)))
+    parts.push(countdown(0, playing.start(), window_height + 40, 40))
   }
 
-  window(scene, :animated, "{words}")
+  for it in playing.captions(song) { parts.push(shown(it.from, it.until, caption_text(it.words))) }
+  "{parts}"
+}
+
+// Counts in and plays the song once, from when the file is opened, and stays on the last frame.
+pub fn animation(scene: Scene) -> Text {
+  playing = playback.performance(scene.song)
+  window(scene, :animated(playing), caption_band(scene.song, playing))
 }

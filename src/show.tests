@@ -173,6 +173,38 @@ test "a cue on the first frame takes the title's place" {
   expect viewer.open(animation(landscape)).shapes().last()?.words == "A"
 }
 
+test "a count-in holds the first frame under the title and the seconds left, and then plays" {
+  text = "title T\nlength 0:02\ncue 0:00 0 far oak A\nline 0:01 | B"
+  plain = scene_of(text)
+  counted = scene_of("{text}\ncount-in 2")
+  player = viewer.open(animation(counted))
+  opening = viewer.open(still(plain, 0)).shapes().filter(it => it.words.is_empty())
+  for (now, count) in [(0, "2"), (999, "2"), (1000, "1"), (1999, "1")] {
+    shapes = player.shapes(now)
+    expect viewer.words_in(shapes) == ["T", count]
+    expect are_alike(shapes.filter(it => it.words.is_empty()), opening)
+  }
+
+  for frame in [0, 1, 24, 25, 49, 50, 999] {
+    picture = still(counted, min(frame, 50))
+    expect picture == still(plain, min(frame, 50))
+    expect are_alike(player.shapes(2000 + frame * frame_millis), viewer.open(picture).shapes())
+  }
+}
+
+test "any title and its count are inside the band, and clear of each other" (seed: Int) {
+  var rng = random.new(seed)
+  landscape = scene_of("title {random_words(edit rng, 24)}\nlength 0:01\ncount-in 30")
+  [band, title, count] =
+    viewer.open(animation(landscape)).shapes().last_items(3) else panic("a picture has shapes")
+  expect count.words == "30" and count.font_size >= 24.0
+  expect title.words_box().within(count.words_box()).is_empty()
+  for it in [title, count] {
+    expect it.words_box().within(band.box()) == it.words_box()
+    expect viewer.have_contrast(it.fill, band.fill)
+  }
+}
+
 test "a caption can be read: it's centered on a band of its own, and shrinks if it's long" {
   (letters, size) = each((5, 24.0), (66, 24.0), (132, 12.0))
   words = "é".repeat(letters)

@@ -42,11 +42,15 @@ pub data Stretch { country: Country, from: Paces, to: Paces } where from < to
 // In paces a second. At 20, the road crosses the window in under two seconds.
 pub type TopSpeed = Int where 1 <= it <= 20
 
+// In seconds.
+pub type CountIn = Int where 0 <= it <= timing.max_count_in
+
 pub data Song {
   title: Text = "",
   length: Frame,
   seed: Int = 1,
   top_speed: TopSpeed = 6,
+  count_in: CountIn = 0,
   landmarks: List<Landmark> = [],  // in the order of their cues
   lines: List<Line> = [],          // in the sheet's order
   verses: List<Verse> = [],        // in the sheet's order

@@ -5,6 +5,11 @@ pub const max_frames = 2 * 60 * 60 * frames_per_second  // two hours
 
 pub type Frame = Int where 0 <= it <= max_frames
 
+pub const max_count_in = 30  // seconds
+
+// The frames since an animation was opened. With a count-in, that can outlast the longest song.
+pub type Elapsed = Int where 0 <= it <= max_frames + max_count_in * frames_per_second
+
 // Reads a time such as 1:05 or 1:05.5, and returns the nearest frame. A tie goes to the later one.
 pub fn parse(text: Str) -> Frame? {
   (minute_digits, some(rest)) = text.cut(':') else return none
@@ -22,10 +27,10 @@ pub fn parse(text: Str) -> Frame? {
 }
 
 // A frame lasts a whole number of hundredths of a second, so neither of these rounds.
-pub fn millis(frame: Frame) -> Int { frame * 1000 / frames_per_second }
+pub fn millis(frame: Elapsed) -> Int { frame * 1000 / frames_per_second }
 
 // Writes a time as 1:05.52.
-pub fn clock(frame: Frame) -> Text {
+pub fn clock(frame: Elapsed) -> Text {
   time = millis(frame) / 10
   "{time / 6000}:{(time / 100 % 60).zero_pad(2)}.{(time % 100).zero_pad(2)}"
 }
