@@ -7,6 +7,7 @@ on its line of the song. It writes an animated SVG, and the long strips for buil
     out/scroll plan examples/lantern-road.txt                      # check it, and print the cranking
     out/scroll paint examples/lantern-road.txt tmp/lantern         # save the pictures
     out/scroll still examples/lantern-road.txt 0:48 > tmp/bridge.svg
+    out/scroll rehearse examples/ferry.txt Two "Last verse" tmp/ending.svg
 
 Open tmp/lantern/scroll.svg in a browser, and it counts in and plays once. Beside it are sky.svg,
 which stays still, and six strips, numbered from the back. Each has its timings in a margin. Print
@@ -47,6 +48,17 @@ enough.
 
 A cue is refused, by name, if it needs backward travel or too much speed, or if another landmark
 would cover it.
+
+## Rehearsing
+
+`rehearse SHEET FROM TO FILE` saves one passage as an animated SVG. FROM and TO are each a time or a
+verse's exact name, and both are included. A verse means its first frame as FROM, and its last as TO.
+
+It always counts in, for the sheet's count-in or else four seconds, while the window plays the
+seconds before FROM. Then it plays as the performance does, and stays on TO.
+
+It prints a row for each caption that's due in the passage: its time in the song, its time from
+opening the file, and its words.
 
 ## What's proved, checked and tested
 

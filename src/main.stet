@@ -5,6 +5,7 @@ import printf
 import ./crank
 import ./layers { Layer }
 import ./marks
+import ./rehearsal
 import ./report
 import ./scene { Scene }
 import ./sheet
@@ -17,6 +18,8 @@ type Command =
   | plan(sheet: cli.File)                     // check a cue sheet, and print how to crank it
   | paint(sheet: cli.File, folder: cli.File)  // save the animation and the strips in a folder
   | still(sheet: cli.File, time: Text)        // print the picture at a time such as 1:05, as SVG
+  // save an animation of one passage, whose ends are each a time or a verse's name
+  | rehearse(sheet: cli.File, from: Text, to: Text, file: cli.File)
 
 Command is cli.Cli
 
@@ -79,11 +82,24 @@ fn still(file: cli.File, time: Str) {
   io.write_stdout(show.still(landscape, frame))
 }
 
+fn rehearse(file: cli.File, from: Str, to: Str, out: Path) {
+  // The sheet is judged first, so that its refusal outranks a wrong argument.
+  landscape = load(file)
+  passage = rehearsal.passage(landscape.song, from, to)
+  if io.is_same_file(file.path(), out) {
+    fail BadArgument { message: "the rehearsal would be saved over the cue sheet" }
+  }
+
+  io.save(out, show.rehearsal(landscape, passage))
+  io.write_stdout(report.rehearsal(landscape.song, passage))
+}
+
 fn run(command: Command) {
   match command {
     :plan(file) => io.write_stdout(report.timetable(load(file)))
     :paint(file, folder) => paint(file, folder.path())
     :still(file, time) => still(file, time)
+    :rehearse(file, from, to, out) => rehearse(file, from, to, out.path())
   }
 }
 
@@ -102,6 +118,7 @@ fn main() -> u8 {
       sheet.Mistakes(e) => complain(1, e.messages)
       crank.Unplayable(e) => complain(1, e.messages)
       marks.Crowded(e) => complain(1, e.messages)
+      rehearsal.NoPassage(e) => complain(2, [e.message])
       BadArgument(e) => complain(2, [e.message])
       io.Error(e) => complain(2, ["{e}"])
     }

@@ -207,3 +207,88 @@ test "still prints one frame, with the words that go with it" with scenarios {
       == CommandResult { exit_code: 2, stderr: "scroll: \"5\" isn't a time like 1:05\n" }
   })
 }
+
+test "rehearse saves a passage, and lists the captions that are due in it" with scenarios {
+  landscape = scene.compose(sheet.read(ferry))
+  with_tool(() => {
+    expect run_command("rehearse ferry Two Two out.svg") == CommandResult {
+      stdout: """
+        Count-in 0:03.00, then 0:20.00 to 0:39.96.
+        0:20.00  0:03.00  The road was long
+        0:30.00  0:13.00  The mill / (softly) / The sails went round
+        0:39.96  0:22.96  Oh
+
+        """,
+    }
+
+    expect run_command("rehearse ferry 0:35.5 'Last verse' out.svg") == CommandResult {
+      stdout: """
+        Count-in 0:03.00, then 0:35.52 to 1:00.00.
+        0:39.96  0:07.44  Oh
+        0:40.00  0:07.48  I saw the keep
+        0:56.00  0:23.48  And the ferry took me home
+        1:00.00  0:27.48  Home
+
+        """,
+    }
+
+    expect read_file("out.svg")
+      == show.rehearsal(landscape, rehearsal.passage(landscape.song, "0:35.52", "1:00"))
+  })
+}
+
+test "rehearse counts in even if the sheet doesn't, and never lists the title" with scenarios {
+  cues = "cue 0:10 20 near well The well\ncue 0:16 32 middle mill The mill\n"
+  with_tool(() => {
+    scenarios.write_file("plain", "title No count-in\nlength 0:20\n{cues}")
+    expect run_command("rehearse plain 0:00 0:10 out.svg") == CommandResult {
+      stdout: "Count-in 0:04.00, then 0:00.00 to 0:10.00.\n0:10.00  0:14.00  The well\n",
+    }
+
+    expect run_command("rehearse plain 0:11 0:15 out.svg")
+      == CommandResult { stdout: "Count-in 0:04.00, then 0:11.00 to 0:15.00.\n" }
+  })
+}
+
+test "a rehearsal's rows are never padded, can outlast the longest song, and are safe to print" {
+  song = sheet.read("title A\nlength 120:00\ncount-in 30\nline 0:00 | A\nline 120:00 | B\u{1b}")
+  expect report.rehearsal(song, rehearsal.passage(song, "0:00", "120:00")) == """
+    Count-in 0:30.00, then 0:00.00 to 120:00.00.
+    0:00.00  0:30.00  A
+    120:00.00  120:30.00  B\u{fffd}
+
+    """
+}
+
+test "rehearse saves and lists nothing for a wrong argument" with scenarios {
+  (arguments, message) = each(
+    ("One Chorus out.svg", "\"Chorus\" isn't one of the sheet's verses, or a time like 1:05"),
+    ("One 1:01 out.svg", "1:01.00 comes after the song ends at 1:00.00"),
+    ("Two One out.svg", "the passage would end at 0:19.96, before it starts at 0:20.00"),
+    ("One Two ./ferry", "the rehearsal would be saved over the cue sheet"),
+    ("One Two no/out.svg", "\"no/out.svg\": no such file or folder"),
+  )
+
+  with_tool(() => {
+    expect run_command("rehearse ferry {arguments}")
+      == CommandResult { exit_code: 2, stderr: "scroll: {message}\n" }
+    expect read_file("out.svg") is none and read_file("ferry") == ferry
+  })
+}
+
+test "rehearse refuses a sheet for trouble outside the passage, before any wrong argument"
+    with scenarios {
+  text =
+    "length 1:00\nline 0:02 | Away\ncue 0:10 20 near well Well\ncue 0:50 10 middle mill Backmill\n"
+  arguments =
+    each("0:00 0:10 out.svg", "Chorus 9:00 out.svg", "0:10 0:00 out.svg", "0:00 0:10 back")
+  with_tool(() => {
+    scenarios.write_file("back", text)
+    expect run_command("rehearse back {arguments}") == CommandResult {
+      exit_code: 1,
+      stderr: "scroll: \"Backmill\" (0:50.00, pace 10) needs backward travel from \"Well\" (0:10.00, pace 20)\n",
+    }
+
+    expect read_file("out.svg") is none and read_file("back") == text
+  })
+}

@@ -1,9 +1,10 @@
-// The plan, as a table for whoever turns the crank.
+// What's printed: a timetable for whoever turns the crank, and a rehearsal's lines for the singer.
 import unicode
 import ./crank { unit_speed }
 import ./layers { ticks_per_pace }
-import ./playback
+import ./playback { Playback }
 import ./scene { Scene }
+import ./song { Song }
 import ./timing { Frame }
 
 fn in_units(amount: Int, unit: Int) -> Text { (F64(amount) / F64(unit)).to_fixed(1) }
@@ -38,6 +39,19 @@ pub fn timetable(scene: Scene) -> Text {
   text.add("The fastest cranking is {in_units(fastest, unit_speed)} paces a second.\n")
   if song.count_in > 0 {
     text.add("The count-in lasts {timing.clock(playback.performance(song).start())}.\n")
+  }
+
+  text
+}
+
+pub fn rehearsal(song: Song, passage: Playback) -> Text {
+  var text = "Count-in {timing.clock(passage.start())}, "
+    + "then {timing.clock(passage.from)} to {timing.clock(passage.to)}.\n"
+
+  // Each row is a table of its own, so that its words are safe to print and nothing is padded.
+  for it in passage.due(song) {
+    row: List<Text> = [timing.clock(it.frame), timing.clock(passage.elapsed_at(it.frame)), it.words]
+    text.add(unicode.format_table([row], []))
   }
 
   text

@@ -139,3 +139,10 @@ pub fn animation(scene: Scene) -> Text {
   playing = playback.performance(scene.song)
   window(scene, :animated(playing), caption_band(scene.song, playing))
 }
+
+// The same, for one passage.
+pub fn rehearsal(scene: Scene, passage: Playback) -> Text {
+  require passage.to <= scene.song.length
+
+  window(scene, :animated(passage), caption_band(scene.song, passage))
+}

@@ -254,3 +254,19 @@ test "an odd song is painted or refused, with no panic" {
 
   expect painted >= 5
 }
+
+fn in_window(shapes: [Shape]) -> List<Shape> { shapes.filter(it => it.clip.bottom == 540.0) }
+
+test "on every frame, a rehearsal's window shows what the performance does at that moment" {
+  // One count-in starts before the song, and the other plays into a pause. Both end in mid-roll.
+  (from, to) = each((10, 30), (95, 112))
+  landscape = scene_of("length 0:05\ncount-in 1\npause 0:03 to 0:03.6\ncue 0:02 3 near well A")
+  stage = viewer.open(animation(landscape))
+  player = viewer.open(rehearsal(landscape, Playback { count_in: 1, from, to }))
+  for step in 0..25 + to - from + 4 {
+    frame = (from - 25 + step).clamp(0, to)
+    shapes = in_window(player.shapes(step * frame_millis))
+    expect shapes.any(it => it.group == "walker")
+    expect are_alike(shapes, in_window(stage.shapes(1000 + frame * frame_millis)))
+  }
+}

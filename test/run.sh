@@ -37,6 +37,16 @@ expect_text first/scroll.svg animateTransform
 expect_exit 0 "$PROGRAM" still walk 0:05
 expect_text out 'The oak'
 
+printf 'verse 0:02 Verse 1/2\n' >> walk
+expect_exit 0 "$PROGRAM" rehearse walk 'Verse 1/2' 0:06 first/verse.svg
+expect_text out '0:05.00  0:07.00  The oak'
+expect_text first/verse.svg animateTransform
+
+ln -s walk link
+expect_exit 2 "$PROGRAM" rehearse walk 0:00 0:06 link
+expect_text err 'saved over the cue sheet'
+expect_text walk 'length 0:20'
+
 expect_exit 2 "$PROGRAM" plan missing
 expect_text err 'no such file or folder'
 
