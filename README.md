@@ -57,6 +57,9 @@ verse's exact name, and both are included. A verse means its first frame as FROM
 It always counts in, for the sheet's count-in or else four seconds, while the window plays the
 seconds before FROM. Then it plays as the performance does, and stays on TO.
 
+Under the caption is a prompter. It shows the song's time from FROM on, and the next caption that's
+due in the passage, with the seconds until then.
+
 It prints a row for each caption that's due in the passage: its time in the song, its time from
 opening the file, and its words.
 

@@ -46,6 +46,35 @@ pub fn Playback.captions(self, song: Song) -> List<Spell> {
   })
 }
 
+// The words of a caption that's due at `until`.
+pub data Prompt { from: Elapsed, until: Elapsed, words: Text }
+
+// Each caption is prompted from when the one before it appears, and the first from the opening.
+pub fn Playback.prompts(self, song: Song) -> List<Prompt> {
+  due = @due(song)
+  List.filled_by(due.size, i => Prompt {
+    from: if i == 0 { 0 } else { @elapsed_at(due[i - 1].frame) },
+    until: @elapsed_at(due[i].frame),
+    words: due[i].words,
+  })
+}
+
+// The song's time in whole seconds, once the count-in is over.
+pub fn Playback.times(self) -> List<Spell> {
+  var all = List<Spell>()
+  for second in @from / frames_per_second..=@to / frames_per_second {
+    frame = second * frames_per_second
+    next = frame + frames_per_second
+    all.push(Spell {
+      from: @elapsed_at(max(frame, @from)),
+      until: if next <= @to { @elapsed_at(next) } else { none },
+      words: "{second / 60}:{(second % 60).zero_pad(2)}",
+    })
+  }
+
+  all
+}
+
 // A number that's shown from one moment until just before another.
 pub data Count { from: Elapsed, until: Elapsed, seconds: Int }
 

@@ -11,6 +11,8 @@ import ./timing { Elapsed, Frame }
 import ./walker
 
 const caption_height = 56
+const prompter_top = window_height + caption_height
+const prompt_size = 22
 const side_width = 96  // the room for a number beside a band's words
 
 // Long words are set smaller, so that they fit.
@@ -70,7 +72,10 @@ fn traveler(scene: Scene, showing: Showing) -> Html {
     """
 }
 
-fn window(scene: Scene, showing: Showing, words: Html) -> Text {
+// What's below the caption band.
+data Footer { height: Int = 0, content: Html = "" }
+
+fn window(scene: Scene, showing: Showing, words: Html, footer: Footer = Footer {}) -> Text {
   var parts = List<Html>()
   for ground in scene.grounds {
     layer = ground.layer
@@ -89,10 +94,10 @@ fn window(scene: Scene, showing: Showing, words: Html) -> Text {
     {svg.sky()}{parts}</g>
     <rect y='{window_height}' width='{window_width}' height='{caption_height}' fill='#2b2430'/>
     <g fill='#f7ecd2' text-anchor='middle' font-style='italic'>{words}</g>
-
+    {footer.content}
     """
 
-  svg.document(scene.song.title, window_width, window_height + caption_height, body)
+  svg.document(scene.song.title, window_width, prompter_top + footer.height, body)
 }
 
 pub fn still(scene: Scene, frame: Frame) -> Text {
@@ -113,10 +118,14 @@ fn shown(from: Elapsed, until: Elapsed?, content: Html) -> Html {
 }
 
 // The seconds that are left before `until`, at the right of a band.
-fn countdown(from: Elapsed, until: Elapsed, y: Int, font_size: Int) -> Html {
+fn countdown(from: Elapsed, until: Elapsed, y: Int, font_size: Int, lead: Str = "") -> Html {
   counts = playback.countdown(from, until).map(it => {
     x = window_width - side_width / 2
-    shown(it.from, it.until, "<text x='{x}' y='{y}' font-size='{font_size}'>{it.seconds}</text>")
+    shown(
+      it.from,
+      it.until,
+      "<text x='{x}' y='{y}' font-size='{font_size}'>{lead}{it.seconds}</text>",
+    )
   })
 
   "{counts}"
@@ -140,9 +149,36 @@ pub fn animation(scene: Scene) -> Text {
   window(scene, :animated(playing), caption_band(scene.song, playing))
 }
 
-// The same, for one passage.
+// The song's time on the left, the next caption in the middle, and its count on the right.
+fn prompter(song: Song, passage: Playback) -> Footer {
+  y = prompter_top + 30
+  var parts = passage.times().map(it => {
+    shown(it.from, it.until, "<text x='{side_width / 2}' y='{y}'>{it.words}</text>")
+  })
+
+  for it in passage.prompts(song) {
+    parts.push(shown(it.from, it.until, "<text x='{window_middle}' y='{y}'>{it.words}</text>"))
+    parts.push(countdown(it.from, it.until, y, prompt_size, lead: "in "))
+  }
+
+  height = 46
+  content: Html = """
+    <rect y='{prompter_top}' width='{window_width}' height='{height}' fill='#f7ecd2'/>
+    <g id='prompter' fill='#2b2430' text-anchor='middle' font-size='{prompt_size}'>{parts}</g>
+
+    """
+
+  Footer { height, content }
+}
+
+// The same as the animation, for one passage and with a prompter.
 pub fn rehearsal(scene: Scene, passage: Playback) -> Text {
   require passage.to <= scene.song.length
 
-  window(scene, :animated(passage), caption_band(scene.song, passage))
+  window(
+    scene,
+    :animated(passage),
+    caption_band(scene.song, passage),
+    prompter(scene.song, passage),
+  )
 }

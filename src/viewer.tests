@@ -440,6 +440,9 @@ pub fn Element.remove_all_but_land(edit self) {
   })
 }
 
+// Leaves out the window, so that the words below it are quick to read on every frame.
+pub fn Element.remove_window(edit self) { @children.retain(it => it.tag.get("clip-path") is none) }
+
 // Whether two pictures have the same shapes in the same places.
 pub fn are_alike(a: [Shape], b: [Shape]) -> Bool {
   a.size == b.size and a.size.all_below(i => {
