@@ -22,3 +22,29 @@ pub fn size_to_fit(words: Str, room: F64, largest: F64) -> F64 {
   if width(words, largest) <= room { return largest }
   (10.0 * room / width(words, 1.0)).floor() / 10.0
 }
+
+// Breaks the words into rows of at most `room` pixels, at a space wherever the row has one.
+pub fn wrap(words: Str, room: F64, font_size: F64) -> List<Text> {
+  var rows = List<Text>(), row = "", used = 0.0
+  for letter in unicode.graphemes(words) {
+    needed = F64(letter_width(letter)) * font_size / 100.0
+    while used + needed > room and letter != " " and not row.is_empty() {
+      (head, tail) = row.cut_last(' ')
+      rows.push(head.trim_end())
+      row = tail else ""
+      used = width(row, font_size)
+    }
+
+    row.add(letter)
+    used += needed
+  }
+
+  rows.push(row)
+  rows
+}
+
+test "a row ends at a space, and only a word that's too long for a row is broken" {
+  expect wrap("to be or not", 270.0, 100.0) == ["to be", "or", "not"]
+  expect wrap("a   abcdefg h", 270.0, 100.0) == ["a", "abcd", "efg h"]
+  expect wrap("山のお寺の", 270.0, 100.0) == ["山の", "お寺", "の"]
+}

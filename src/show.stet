@@ -13,6 +13,7 @@ import ./walker
 const caption_height = 56
 const prompter_top = window_height + caption_height
 const prompt_size = 22
+const prompt_row_height = 28
 const side_width = 96  // the room for a number beside a band's words
 
 // Long words are set smaller, so that they fit.
@@ -156,12 +157,24 @@ fn prompter(song: Song, passage: Playback) -> Footer {
     shown(it.from, it.until, "<text x='{side_width / 2}' y='{y}'>{it.words}</text>")
   })
 
+  // Long words take more rows and aren't set smaller, so that they can be read at a glance.
+  var most_rows = 1
   for it in passage.prompts(song) {
-    parts.push(shown(it.from, it.until, "<text x='{window_middle}' y='{y}'>{it.words}</text>"))
+    var rows = List<Html>()
+    for index, row in lettering.wrap(
+      it.words,
+      F64(window_width - 2 * side_width),
+      F64(prompt_size),
+    ) {
+      rows.push("<text x='{window_middle}' y='{y + index * prompt_row_height}'>{row}</text>")
+    }
+
+    most_rows = max(most_rows, rows.size)
+    parts.push(shown(it.from, it.until, "{rows}"))
     parts.push(countdown(it.from, it.until, y, prompt_size, lead: "in "))
   }
 
-  height = 46
+  height = most_rows * prompt_row_height + 18
   content: Html = """
     <rect y='{prompter_top}' width='{window_width}' height='{height}' fill='#f7ecd2'/>
     <g id='prompter' fill='#2b2430' text-anchor='middle' font-size='{prompt_size}'>{parts}</g>
