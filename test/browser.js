@@ -18,6 +18,11 @@ function stopAt(scroll, time) {
   scroll.setCurrentTime(time);
 }
 
+function shownTexts(scroll) {
+  const texts = [...scroll.querySelectorAll("text")];
+  return texts.filter((it) => getComputedStyle(it.parentNode).display !== "none");
+}
+
 // Anything that comes later in the document is painted in front.
 function checkCue(scroll, time, name, words) {
   stopAt(scroll, seconds(time));
@@ -38,8 +43,7 @@ function checkCue(scroll, time, name, words) {
   }
 
   check(seen > 10, `${name} can't be seen on its cue`);
-  const captions = [...scroll.querySelectorAll("text")];
-  const shown = captions.filter((it) => getComputedStyle(it.parentNode).display !== "none");
+  const shown = shownTexts(scroll);
   check(shown.map((it) => it.textContent).join() === words, `${name} has the wrong caption`);
 }
 
@@ -52,6 +56,38 @@ function checkEnding(scroll, length) {
   check(places[1] < places[0] && places[2] === places[1], "the scroll doesn't stay at its end");
 }
 
+// Where the strips and the walker's legs are.
+function pose(scroll) {
+  return [...scroll.querySelectorAll("animateTransform")].flatMap((it) => {
+    const matrix = it.parentNode.getCTM();
+    return [matrix.b, matrix.e];
+  });
+}
+
+// The passage is frames 713 to 1025 of The Ferry, whose count-in lasts 75. Each frame is looked at
+// just after it starts, since Chromium rounds the time that it's given.
+function checkRehearsal(rehearsal, performance) {
+  const due = [[750, "The sails went round"], [1000, "I saw the keep"]];
+  let frames = 0;
+  for (let frame = 713 - 75; frame < 1025; frame++, frames++) {
+    stopAt(rehearsal, (frames + 0.1) / 25);
+    stopAt(performance, (75 + frame + 0.1) / 25);
+    const wanted = pose(performance);
+    const isAlike = pose(rehearsal).every((it, i) => Math.abs(it - wanted[i]) < 0.01);
+    check(wanted.length === 16 && isAlike, `the rehearsal's window is wrong on frame ${frame}`);
+
+    const words = frame < 713
+      ? ["The Ferry", Math.ceil((713 - frame) / 25)]
+      : [shownTexts(performance)[0].textContent, `0:${Math.floor(frame / 25)}`];
+    const next = due.find(([at]) => at > frame);
+    if (next) words.push(next[1], `in ${Math.ceil((next[0] - frame) / 25)}`);
+    const shown = shownTexts(rehearsal).map((it) => it.textContent).join();
+    check(shown === words.join(), `the rehearsal says ${shown} on frame ${frame}`);
+  }
+
+  return frames;
+}
+
 function checkAll(scroll) {
   const pictures = [...document.querySelectorAll("script[id$='.svg']")];
   for (const it of pictures) {
@@ -62,7 +98,8 @@ function checkAll(scroll) {
   const cues = [...song.matchAll(/^cue (\S+) +\S+ +\S+ +\S+ +(.*?) *\| (.*)$/gm)];
   for (const [, time, name, words] of cues) checkCue(scroll, time, name, words);
   checkEnding(scroll, seconds(song.match(/^length (\S+)/m)[1]));
-  return `${pictures.length} pictures and ${cues.length} cues are right`;
+  const frames = checkRehearsal(ferryRehearsal, ferryPerformance);
+  return `${pictures.length} pictures, ${cues.length} cues and ${frames} frames of a rehearsal are right`;
 }
 
 function report(scroll) {
@@ -77,5 +114,7 @@ function report(scroll) {
 }
 
 // An animation's clock only starts after the page's load event.
-const animation = document.body.appendChild(parse(document.getElementById("scroll.svg")));
+const [animation, ferryRehearsal, ferryPerformance] = ["scroll", "rehearsal", "performance"].map(
+  (name) => document.body.appendChild(parse(document.getElementById(`${name}.svg`))),
+);
 addEventListener("load", () => setTimeout(report, 0, animation));

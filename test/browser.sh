@@ -1,5 +1,5 @@
 #!/bin/sh
-# Plays the example in Chromium, in case the tests' own viewer misreads the standard.
+# Plays the examples in Chromium, in case the tests' own viewer misreads the standard.
 set -e
 
 browser=$(command -v chromium || command -v chromium-browser || command -v google-chrome) || {
@@ -9,6 +9,11 @@ browser=$(command -v chromium || command -v chromium-browser || command -v googl
 
 song=$(dirname "$0")/../examples/lantern-road.txt
 "$PROGRAM" paint "$song" out
+
+ferry=$(dirname "$0")/../examples/ferry.txt
+"$PROGRAM" paint "$ferry" ferry
+mv ferry/scroll.svg out/performance.svg
+"$PROGRAM" rehearse "$ferry" 0:28.5 0:41 out/rehearsal.svg > listing
 
 # The page holds the cue sheet and each picture as text, so it loads nothing.
 {
@@ -26,4 +31,5 @@ HOME=$PWD "$browser" --headless --no-sandbox --disable-gpu --disable-background-
   --dump-dom page.html > dom 2> log || { cat log; exit 1; }
 
 verdict=$(sed -n 's/.*<output>\(.*\)<\/output>.*/\1/p' dom)
-[ "$verdict" = "8 pictures and 11 cues are right" ] || { echo "Chromium says: $verdict"; exit 1; }
+expected="10 pictures, 11 cues and 387 frames of a rehearsal are right"
+[ "$verdict" = "$expected" ] || { echo "Chromium says: $verdict"; exit 1; }
