@@ -1,4 +1,7 @@
+import random
+import ./samples { odd_sheet }
 import ./sheet
+import ./timing
 
 test "a scene has a strip for each layer, long enough for the whole song" {
   scene = compose(sheet.read("length 0:20\ncue 0:10 20 far mill Mill\npause 0:10 to 0:20"))
@@ -24,4 +27,33 @@ test "no layer's hills copy those of the one behind" {
   for i in 1..ranges.size {
     expect List.filled_by(20, j => ranges[i][j] != ranges[i - 1][j]).count(it => it) >= 3
   }
+}
+
+// All that a sheet leads to but its words: the scene, or else the refusals.
+fn outcome(text: Str) -> (Crank?, List<Ground>, List<Mark>, List<Piece>, List<Text>) {
+  scene = compose(sheet.read(text)) catch failure {
+    messages = match failure {
+      sheet.Mistakes(e) => panic("{e.messages}")
+      crank.Unplayable(e) => e.messages
+      marks.Crowded(e) => e.messages
+    }
+
+    return (none, [], [], [], messages)
+  }
+
+  (scene.crank, scene.grounds, scene.marks, scene.scenery, [])
+}
+
+test "lines, verses and a count-in change neither the cranking, the landscape nor the refusals" (
+  seed: Int,
+) {
+  var rng = random.new(seed)
+  text = odd_sheet(edit rng)
+  length = sheet.read(text).length
+  var words = "count-in {rng.between(1, 30)}\n"
+  for frame in Set.of(List.filled_by(4, _ => length * rng.below(7) / 6)) {
+    words.add("line {timing.clock(frame)} | La\nverse {timing.clock(frame)} V{frame}\n")
+  }
+
+  expect outcome(words + text) == outcome(text)
 }
