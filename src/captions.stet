@@ -7,6 +7,8 @@ pub data Caption { frame: Frame, words: Text }
 
 // In order of time, and without the title. Cues and then lines on the same frame share a caption.
 pub fn sung(song: Song) -> List<Caption> {
+  claim every i in 1..result.size { result[i - 1].frame < result[i].frame }
+
   var parts = song.landmarks.map(it => {
     Caption { frame: it.frame, words: if it.lyric.is_empty() { it.name } else { it.lyric } }
   })

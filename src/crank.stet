@@ -103,3 +103,20 @@ pub fn plan(song: Song) -> Crank {
   if not can_play(song, positions) { panic("the planned cranking breaks a rule") }
   Crank { positions }
 }
+
+// The cranking, or else the messages that refuse it.
+type Outcome = cranked(Crank) | refused(List<Text>)
+
+fn outcome(song: Song) -> Outcome {
+  proved require song.is_in_order()
+
+  :cranked(plan(song) catch e { return :refused(e.messages) })
+}
+
+// Lines, verses and the count-in change neither the cranking nor the cues that it can't meet.
+pub proof fn words_change_nothing(song: Song, other: Song) {
+  require song.is_in_order()
+  require other
+    == Song { ..song, count_in: other.count_in, lines: other.lines, verses: other.verses }
+  claim outcome(song) == outcome(other)
+}

@@ -84,6 +84,14 @@ fn still(file: cli.File, time: Str) {
 
 fn rehearse(file: cli.File, from: Str, to: Str, out: Path) {
   // The sheet is judged first, so that its refusal outranks a wrong argument.
+  claim before rehearsal.passage(_, _, _) { load returned _ }
+
+  // Nothing is saved or listed unless all is well, and the sheet is never replaced.
+  claim before io.save(_, _, _) { rehearsal.passage returned _ }
+  claim before io.save(saved, _, _) { io.is_same_file(file.path(), saved) returned false }
+  claim before io.write_stdout(_) { io.save returned _ }
+  claim never uses files except [files.read, io.save]
+
   landscape = load(file)
   passage = rehearsal.passage(landscape.song, from, to)
   if io.is_same_file(file.path(), out) {

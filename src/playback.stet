@@ -22,7 +22,19 @@ pub fn Playback.elapsed_at(self, frame: Frame) -> Elapsed {
 
 // The frame of the song that's in the window. The count-in plays what comes before the passage, and
 // holds the first frame for any time before the song.
-pub fn Playback.frame_at(self, now: Elapsed) -> Frame { (@from + now - @start()).clamp(0, @to) }
+pub fn Playback.frame_at(self, now: Elapsed) -> Frame {
+  spec moment = @from + now - @count_in * 25
+  claim result == if moment < 0 { 0 } else if moment > @to { @to } else { moment }
+
+  (@from + now - @start()).clamp(0, @to)
+}
+
+// Whatever moment of the song a rehearsal has reached, the performance shows the same frame then.
+pub proof fn windows_agree(song: Song, passage: Playback, moment: Int) {
+  require passage.from - passage.count_in * 25 <= moment <= passage.to <= song.length
+  claim passage.frame_at(passage.count_in * 25 + moment - passage.from)
+    == performance(song).frame_at(max(song.count_in * 25 + moment, 0))
+}
 
 // Words that are shown from one moment until just before another, or for good.
 pub data Spell { from: Elapsed, until: Elapsed?, words: Text }
@@ -34,6 +46,10 @@ pub fn Playback.due(self, song: Song) -> List<captions.Caption> {
 
 // What the caption band shows once the count-in is over.
 pub fn Playback.captions(self, song: Song) -> List<Spell> {
+  // There's always just one caption, and the last stays.
+  claim result.size > 0 and result[0].from == @count_in * 25
+  claim every i, it in result { it.until == result.get(i + 1)?.from }
+
   var all = @due(song)
   if all.first()?.frame != @from {
     all.insert(0, captions.Caption { frame: @from, words: captions.words_at(song, @from) })
@@ -51,12 +67,34 @@ pub data Prompt { from: Elapsed, until: Elapsed, words: Text }
 
 // Each caption is prompted from when the one before it appears, and the first from the opening.
 pub fn Playback.prompts(self, song: Song) -> List<Prompt> {
+  // One prompt follows another with no gap, and each is seen before its words are due.
+  claim every i, it in result {
+    it.from == if i == 0 { 0 } else { result[i - 1].until }
+  }
+
+  claim if @count_in > 0 {
+    every it in result { it.from < it.until }
+  }
+
   due = @due(song)
   List.filled_by(due.size, i => Prompt {
     from: if i == 0 { 0 } else { @elapsed_at(due[i - 1].frame) },
     until: @elapsed_at(due[i].frame),
     words: due[i].words,
   })
+}
+
+// Each caption in the passage is prompted, and its prompt ends as it appears, on its own frame.
+pub proof fn prompts_end_on_their_captions(song: Song, passage: Playback) {
+  spec due = captions.sung(song).filter(it => passage.from <= it.frame <= passage.to)
+  spec prompts = passage.prompts(song)
+  spec band = passage.captions(song)
+  claim prompts.size == due.size and due.size <= band.size <= due.size + 1
+  claim every i, it in due {
+    spec caption = band[band.size - due.size + i]
+    prompts[i].until == caption.from == passage.count_in * 25 + it.frame - passage.from
+      and prompts[i].words == caption.words == it.words
+  }
 }
 
 // The song's time in whole seconds, once the count-in is over.
@@ -81,6 +119,16 @@ pub data Count { from: Elapsed, until: Elapsed, seconds: Int }
 // The seconds that are left before `until`, rounded up.
 pub fn countdown(from: Elapsed, until: Elapsed) -> List<Count> {
   require from <= until
+
+  // Just one number is shown on each frame, and the last runs out at `until`.
+  claim if result.is_empty() { from == until } else { result[result.size - 1].until == until }
+  claim every i, it in result {
+    it.from < it.until and it.from == if i == 0 { from } else { result[i - 1].until }
+  }
+
+  claim every it in result {
+    every now in it.from..it.until { (it.seconds - 1) * 25 < until - now <= it.seconds * 25 }
+  }
 
   most = (until - from).ceil_div(frames_per_second)
   List.filled_by(most, i => {

@@ -35,6 +35,8 @@ fn find_span(song: Song, name: Str) -> Span {
 
 // Each end is a time or a verse's name.
 pub fn passage(song: Song, start: Str, end: Str) -> Playback {
+  claim if succeeds { result.to <= song.length and result.count_in > 0 }
+
   from = find_span(song, start).first
   to = find_span(song, end).last
   if to < from {
