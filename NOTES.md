@@ -54,7 +54,9 @@
 - Capitals count in a verse's name. One that starts with a dash needs `--` before FROM.
 - `rehearse` judges the whole sheet before its other arguments. It replaces FILE, makes no folder,
   and lists the captions only once FILE is saved.
-- On one frame, the timetable's order is start, verse, cues, lines, pauses, end.
+- On one frame, the timetable's order is start, verse, cues, lines, pauses, end. If there's a
+  count-in, its length is the last line.
+- A rehearsal's file holds the whole landscape, so it's about as large as scroll.svg.
 - The road's strip is marked with every verse, cue and pause, and the others with their own landmarks.
   A label takes the first row with room, and all six margins grow if one needs more than three rows.
 - A caption or a label that would run off its picture is set smaller.

@@ -12,7 +12,8 @@ on its line of the song. It writes an animated SVG, and the long strips for buil
 Open tmp/lantern/scroll.svg in a browser, and it counts in and plays once. Beside it are sky.svg,
 which stays still, and six strips, numbered from the back. Each has its timings in a margin. Print
 them all at one scale, for a window as wide as the sky, and gear them 3 : 8 : 14 : 22 : 30 : 42.
-Those are the pixels that each moves for one pace.
+Those are the pixels that each moves for one pace. The clouds and gulls float above the skyline of
+the peaks' strip, so print that one on clear film. If it's cut out of paper, they're lost.
 
 It exits with 1 if the sheet is refused, and with 2 for a wrong argument or trouble with a file.
 
@@ -77,9 +78,20 @@ opening the file, and its words.
 - A song is refused for its speed or direction only if no cranking within the limits could play it.
 - Landmarks are refused for cover, and a prop is cleared away, only where their boxes do overlap.
 - `paint` makes no folder and saves no picture unless the sheet was accepted.
+- `rehearse` judges the sheet before the passage. It saves nothing unless both were accepted and
+  FILE was found not to be the sheet, and lists nothing until it has saved.
 
-The proofs stop at the scene's numbers. The one that goes further is that no bay is asked for above
-its layer's waterline. None of them is about the SVG's text, and none rules out a panic.
+**Proved,** of the schedule that an animation is drawn from:
+- At each moment of the song, count-in included, a rehearsal has the performance's frame in its
+  window. Before the song that's the first frame, and after the passage it's TO.
+- Each caption in the passage is prompted, from when the one before it appears until the very frame
+  on which it's the caption itself. Making captions from the cues and lines is only tested.
+- A countdown has one number on each frame, which is the seconds left, rounded up.
+- Lines, verses and the count-in never change the cranking, or which cues are refused for their
+  speed or direction. That they leave the landscape and cover alone is only tested.
+
+The proofs stop at the scene and the schedule. The one that goes further is that no bay is asked for
+above its layer's waterline. None of them is about the SVG's text, and none rules out a panic.
 
 **Checked on every run,** which stops rather than paint a wrong scroll: the crank starts at pace 0,
 is at each landmark's distance on its cue frame, never turns backward or exceeds the top speed, is
@@ -93,15 +105,18 @@ That the planner always passes this check is only tested.
     water, the walker or the caption. That's tried for every picture, layer and country.
   - On every frame, each layer is where the crank puts it, and it stays there when the song ends.
   - Stills match the animation, and captions come on time and can be read.
+  - On every frame of a rehearsal, the window matches the performance's, and the caption, the time,
+    the prompt and its count are as the sheet says. A count-in has only the title and its count.
   - Each strip matches its layer and is long enough, and each timing mark is where the window's
     middle is at that time.
-  - Captions and labels fit their pictures, and no label is printed over another. That's measured
-    with the widths of Times, so a much wider font may not fit.
-- That a real browser agrees. test/browser.sh plays the example in Chromium, and is skipped if
-  that isn't installed. No other browser has been tried.
+  - Captions, prompts and labels fit their pictures, and none is printed over another. That's
+    measured with the widths of Times, so a much wider font may not fit.
+- That a real browser agrees. test/browser.sh plays the example and a rehearsal in Chromium, and is
+  skipped if that isn't installed. No other browser has been tried.
 - Which cues a refusal names. That's compared with an exhaustive search on small journeys.
 - That the crank keeps a steady pace where it can. The limits alone would let it stop and start.
 - That each landmark has the picture that its cue names, balanced about its foot and inside the
   window, that ships are in water and the rest on land, and that forests, towns and shores are where
   the sheet puts them. That an inn looks like an inn is only checked by eye.
-- Reading the sheet, the messages, and that a seed always paints the same landscape.
+- Reading the sheet, where a verse ends, the messages, what's printed, and that a seed always paints
+  the same landscape.
