@@ -1,14 +1,14 @@
 # Notes
 
 ## Open questions about the spec
-- **Does the prompter show a time during the count-in?** It's taken not to, since the time is shown
-  "from FROM on". The next caption and its count are shown from the moment the file is opened.
-- **Should a very long caption wrap?** A rehearsal has to be easily read, but its caption is the
-  performance's, which stays on one row and is set smaller. That's kept, and only the prompter wraps.
+- **What should happen when a sign would cover a landmark on its cue?** The ticket doesn't say. A
+  sign 150 pixels tall stands in front of a near or middle landmark that's within about five paces,
+  and rule 2 forbids that. So such a sheet is refused, and both are named. The sign isn't moved,
+  shrunk or left out. A far landmark is always above it, so those two may share a distance.
 
 ## Rules that must always hold
 1. Each landmark is in the middle of the window on the very frame of its cue.
-2. Nothing stands in front of a landmark on its cue: no tree, house, hill, water, walker or other
+2. Nothing stands in front of a landmark on its cue: no tree, house, hill, water, walker, sign or other
    landmark.
 3. Whenever the scroll turns, a nearer layer moves faster than a farther one.
 4. The crank never turns backward, goes over the top speed or jerks, and it's still in each pause.
@@ -20,6 +20,10 @@
    the song.
 8. The prompter's count runs out on the very frame that its words become the caption.
 9. Lines, verses and the count-in never change the cranking, the landscape or which cues are refused.
+10. Signs never change the cranking.
+11. A sign is in the middle of the window when the crank is at its distance, and is at that same
+    place on the road's strip.
+12. A sheet with no signs gives the same pictures and timetable as it did before there were signs.
 
 ## Other rules that a user would notice
 - The scroll starts at pace 0, and is at rest on the song's first frame and its last. A rehearsal may
@@ -34,9 +38,13 @@
 - Cues on one frame or in one pause are cranked as if they were one.
 - Cues are judged in order of time. One that's refused is left out when the later ones are judged.
   Of two on one frame, the one with fewer paces is judged first.
-- Mistakes in the sheet are reported first, then the cranking, and then landmarks that cover others.
-- If one landmark would cover another on its cue, both are named.
+- Mistakes in the sheet are reported first, then the cranking, then signs beyond the scroll's end,
+  and then landmarks that are covered.
+- If a landmark or a sign would cover a landmark on its cue, both are named.
 - Cover is judged by the box around each picture, so two that only nearly touch may be refused.
+- A sign may stand exactly where the scroll ends. Two signs may have the same words.
+- A sign's words stay on one row, however small that makes them. No scenery is cleared for a sign,
+  so a tree on the verge may hide it even in the middle of the window.
 - A stretch that starts at pace 0 runs to the strip's left edge. The last stretch runs to the right
   edge if the journey ends in it.
 - A ship or a bridge on dry land gets a pond. Any other landmark on the shore gets an island.
@@ -47,6 +55,7 @@
   then lines in the sheet's order.
 - During a count-in the caption band has only the title and the seconds left, rounded up. A caption
   on the first frame waits until it's over.
+- The prompter shows no time during the count-in, only the next caption and its count.
 - A rehearsal that starts between two captions shows the earlier one from FROM on. That one isn't
   due in the passage, so it's neither prompted nor listed.
 - The prompter's time is rounded down, and its count is rounded up. Its words are never set smaller:
@@ -54,12 +63,12 @@
 - Capitals count in a verse's name. One that starts with a dash needs `--` before FROM.
 - `rehearse` judges the whole sheet before its other arguments. It replaces FILE, makes no folder,
   and lists the captions only once FILE is saved.
-- On one frame, the timetable's order is start, verse, cues, lines, pauses, end. If there's a
+- On one frame, the timetable's order is start, verse, cues, lines, signs, pauses, end. If there's a
   count-in, its length is the last line.
 - A rehearsal's file holds the whole landscape, so it's about as large as scroll.svg.
 - The road's strip is marked with every verse, cue and pause, and the others with their own landmarks.
   A label takes the first row with room, and all six margins grow if one needs more than three rows.
-- A caption or a label that would run off its picture is set smaller.
+- A caption or a label that would run off its picture is set smaller, and stays on one row.
 - `paint` replaces its eight files one at a time, and leaves the rest of the folder alone. After a
   full disk or a crash, some may be from the run before.
 - The spec gives no limits. A song may last two hours and a distance may be a million paces, so
