@@ -1,4 +1,6 @@
 // These tests run the real main on a simulated machine.
+import codec
+import sha256
 import server/scenarios { CommandResult, read_file, run_command }
 import ./samples { ferry }
 
@@ -290,5 +292,32 @@ test "rehearse refuses a sheet for trouble outside the passage, before any wrong
     }
 
     expect read_file("out.svg") is none and read_file("back") == text
+  })
+}
+
+fn digest(text: Str) -> Text { codec.hex(sha256.sha256(text)[..4]) }
+
+// The digests are from the last version that had no signs.
+test "a sheet with no signs gives the pictures and the timetable that it always did"
+    with scenarios {
+  with_tool(() => {
+    scenarios.write_file("song", "{ferry}\nforest 0 to 30\ntown 30 to 60\nshore 80 to 99")
+    expect digest(run_command("plan song").stdout) == "d136795a"
+    expect digest(run_command("still song 0:30").stdout) == "dbcf16da"
+    expect run_command("paint song .") == CommandResult {}
+    expect run_command("rehearse song Two Two two.svg").exit_code == 0
+    for (name, expected) in [
+      ("two", "eadd91f1"),
+      ("scroll", "85d5553f"),
+      ("sky", "47c29eaa"),
+      ("strip-1-peaks", "7aa4adb4"),
+      ("strip-2-far", "8185b7a5"),
+      ("strip-3-middle", "6c173219"),
+      ("strip-4-near", "da8f599e"),
+      ("strip-5-road", "500ace46"),
+      ("strip-6-verge", "5f09cf88"),
+    ] {
+      expect digest(read_file("{name}.svg") else "") == expected
+    }
   })
 }
