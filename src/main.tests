@@ -113,6 +113,23 @@ test "two verses with one name are a mistake in the sheet" with scenarios {
   })
 }
 
+test "a sign with no words, a bad distance or too near a neighbor is a mistake in the sheet"
+    with scenarios {
+  (lines, message) = each(
+    ("sign 30 |", "line 2: the sign at pace 30 needs words after a |"),
+    ("sign 0:30 | Kendal", "line 2: \"0:30\" isn't a whole number of paces, up to 1000000"),
+    (
+      "sign 36 | Penrith\nsign 10 | Shap\nsign 30 | Kendal",
+      "the sign \"Penrith\" (pace 36) is fewer than 7 paces from the sign \"Kendal\" (pace 30)",
+    ),
+  )
+
+  with_tool(() => {
+    scenarios.write_file("song", "length 1:00\n{lines}\n")
+    expect run_command("plan song") == CommandResult { exit_code: 1, stderr: "scroll: {message}\n" }
+  })
+}
+
 test "each way of failing has its message and its exit code" with scenarios {
   with_tool(() => {
     expect run_command("plan impossible")

@@ -1,7 +1,11 @@
 // Reads a cue sheet. README.md describes the format.
 import ./layers { Layer, Paces }
-import ./song { CountIn, Country, Landmark, Line, Pause, Sight, Song, Stretch, TopSpeed, Verse }
+import ./song {
+  CountIn, Country, Landmark, Line, Pause, Sight, Sign, Song, Stretch, TopSpeed, Verse,
+}
 import ./timing { Frame }
+
+const min_sign_gap = 7  // paces
 
 // All that's wrong with a sheet, with a message for each mistake.
 pub data Mistakes { messages: List<Text> }
@@ -91,6 +95,18 @@ fn read_verse(text: Str) -> Verse {
   verse
 }
 
+fn read_sign(text: Str) -> Sign {
+  (head, tail) = text.cut('|')
+  [distance] = head.words().list() else fail mistake("expected sign PACES | WORDS")
+  paces = read_paces(distance)
+  words = (tail else "").trim()
+  if words.is_empty() {
+    fail mistake("the sign at pace {paces} needs words after a |")
+  }
+
+  Sign { paces, words }
+}
+
 fn read_pause(text: Str) -> Pause {
   [start, "to", end] = text.words().list() else fail mistake("expected pause TIME to TIME")
   from = read_time(start)
@@ -144,11 +160,12 @@ fn Draft.read_line(edit self, line: Str) {
     "cue" => @song.landmarks.push(read_landmark(rest))
     "line" => @song.lines.push(read_sung_line(rest))
     "verse" => @song.verses.push(read_verse(rest))
+    "sign" => @song.signs.push(read_sign(rest))
     "pause" => @song.pauses.push(read_pause(rest))
     else => {
       country = Country.from_name(keyword) else fail mistake(
-        "a line starts with title, length, seed, top-speed, count-in, cue, line, verse, pause, "
-          + "forest, town, shore or meadow, and not \"{keyword}\""
+        "a line starts with title, length, seed, top-speed, count-in, cue, line, verse, sign, "
+          + "pause, forest, town, shore or meadow, and not \"{keyword}\""
       )
 
       @add_stretch(read_stretch(country, rest))
@@ -197,6 +214,20 @@ fn clashes(verses: [Verse]) -> List<Text> {
   messages
 }
 
+// The signs are in order along the road, so each is only compared with the one before it.
+fn close_signs(signs: [Sign]) -> List<Text> {
+  var messages = List<Text>()
+  for i in 1..signs.size {
+    if signs[i].paces - signs[i - 1].paces < min_sign_gap {
+      messages.push(
+        "{signs[i].label()} is fewer than {min_sign_gap} paces from {signs[i - 1].label()}"
+      )
+    }
+  }
+
+  messages
+}
+
 pub fn read(text: Str) -> Song {
   claim if succeeds { result.is_in_order() }
 
@@ -211,6 +242,8 @@ pub fn read(text: Str) -> Song {
 
   if draft.song.length > 0 { messages.append(overruns(draft.song)) }
   messages.append(clashes(draft.song.verses))
+  draft.song.signs.sort_by(sign => sign.paces)
+  messages.append(close_signs(draft.song.signs))
   if not messages.is_empty() { fail Mistakes { messages } }
 
   draft.song.landmarks.sort_by(landmark => (landmark.frame, landmark.paces))

@@ -3,7 +3,7 @@ fn mistakes_in(text: Str) -> List<Text> {
   []
 }
 
-test "reads every kind of line, and sorts the cues" {
+test "reads every kind of line, and sorts the cues and the signs" {
   text = """
     # A comment
     title  The Ash Grove
@@ -21,6 +21,8 @@ test "reads every kind of line, and sorts the cues" {
     line 0:05|Oh
     verse 0:30   The   last one
     verse 0:00 1
+    sign 30 |  Ale  & | beds
+    sign 0|Home
     """
 
   expect read(text) == Song {
@@ -42,6 +44,7 @@ test "reads every kind of line, and sorts the cues" {
     ],
     lines: [Line { frame: 1000, words: "Fare  thee | well" }, Line { frame: 125, words: "Oh" }],
     verses: [Verse { frame: 750, name: "The last one" }, Verse { frame: 0, name: "1" }],
+    signs: [Sign { paces: 0, words: "Home" }, Sign { paces: 30, words: "Ale  & | beds" }],
     pauses: [Pause { from: 500, to: 560 }],
     stretches: [
       Stretch { country: :forest, from: 0, to: 20 },
@@ -78,6 +81,13 @@ table BadLine | line: Str                    | hint: Str {
   nameless    | "verse 0:10"                 | "the verse at 0:10.00 needs a name"
   verse_time  | "verse Two"                  | "\"Two\" isn't a time"
   time_name   | "verse 0:10 3:16"            | "\"3:16\" (0:10.00) has a name that reads as a time"
+  blank_sign  | "sign 30 |"                  | "the sign at pace 30 needs words"
+  bare_sign   | "sign 30"                    | "the sign at pace 30 needs words"
+  sign_no_bar | "sign 30 Kendal"             | "expected sign PACES | WORDS"
+  placeless   | "sign | Kendal"              | "expected sign PACES | WORDS"
+  timed_sign  | "sign 0:30 | Kendal"         | "\"0:30\" isn't a whole number"
+  minus_sign  | "sign -1 | Kendal"           | "\"-1\" isn't a whole number"
+  huge_sign   | "sign 1000001 | Kendal"      | "up to 1000000"
   half_pause  | "pause 0:10"                 | "expected pause"
   no_pause    | "pause 0:10 to 0:10.01"      | "at least one frame"
   no_stretch  | "town 9 to 9"                | "has to end after it starts"
@@ -121,6 +131,14 @@ test "each verse is inside the song, with a name and a frame of its own" {
       "the verse \"A B\" (0:03.00) has the same name as the verse \"A B\" (0:01.00)",
       "the verse \"D\" (0:02.00) starts on the same frame as the verse \"C\" (0:02.00)",
     ]
+}
+
+test "signs are at least seven paces apart, in whatever order they're listed" {
+  expect mistakes_in("length 1:00\nsign 14 | A\nsign 0 | A\nsign 7 | B").is_empty()
+  expect mistakes_in("length 1:00\nsign 9 | A\nsign 15 | C\nsign 9 | B") == [
+    "the sign \"B\" (pace 9) is fewer than 7 paces from the sign \"A\" (pace 9)",
+    "the sign \"C\" (pace 15) is fewer than 7 paces from the sign \"B\" (pace 9)",
+  ]
 }
 
 test "a damaged sheet is read or refused, with no panic" (position: u16, patch: Text) {

@@ -31,6 +31,9 @@ pub data Line { frame: Frame, words: Text }
 // It lasts from this frame until the next verse.
 pub data Verse { frame: Frame, name: Text }
 
+// A signpost beside the road. It has a distance, but no time of its own.
+pub data Sign { paces: Paces, words: Text }
+
 // The scroll shows the same picture from the first of these frames to the second.
 pub data Pause { from: Frame, to: Frame } where from < to
 
@@ -54,6 +57,7 @@ pub data Song {
   landmarks: List<Landmark> = [],  // in the order of their cues
   lines: List<Line> = [],          // in the sheet's order
   verses: List<Verse> = [],        // in the sheet's order
+  signs: List<Sign> = [],          // in order along the road
   pauses: List<Pause> = [],
   stretches: List<Stretch> = [],
 }
@@ -67,3 +71,4 @@ pub fn Landmark.label(self) -> Text { "\"{@name}\" ({timing.clock(@frame)}, pace
 
 pub fn Line.label(self) -> Text { "the line \"{@words}\" ({timing.clock(@frame)})" }
 pub fn Verse.label(self) -> Text { "the verse \"{@name}\" ({timing.clock(@frame)})" }
+pub fn Sign.label(self) -> Text { "the sign \"{@words}\" (pace {@paces})" }
