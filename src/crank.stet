@@ -1,5 +1,5 @@
 // Where the crank stands on each frame of a song.
-import ./layers { Ticks, ticks_per_pace }
+import ./layers { Paces, Ticks, ticks_per_pace }
 import ./legs { Limits, speed_at }
 import ./planner { Goal, Miss }
 import ./song { Song }
@@ -15,6 +15,13 @@ pub type Crank { pub readonly positions: List<Ticks> } where positions.size > 0
   claim every position in @positions { position <= @positions[@positions.size - 1] }
 
 pub fn Crank.end(self) -> Ticks { @positions[@positions.size - 1] }
+
+// The first frame on which the crank has reached this distance.
+pub fn Crank.arrival(self, paces: Paces) -> Frame {
+  require paces * ticks_per_pace <= @end()
+
+  @positions.partition_point(position => position < paces * ticks_per_pace)
+}
 
 // How far the crank has turned since the frame before.
 pub fn Crank.speed(self, frame: Frame) -> Int {

@@ -10,6 +10,7 @@ import ./report
 import ./scene { Scene }
 import ./sheet
 import ./show
+import ./signs
 import ./strips
 import ./timing
 
@@ -125,6 +126,7 @@ fn main() -> u8 {
     return match failure {
       sheet.Mistakes(e) => complain(1, e.messages)
       crank.Unplayable(e) => complain(1, e.messages)
+      signs.Unreached(e) => complain(1, e.messages)
       marks.Crowded(e) => complain(1, e.messages)
       rehearsal.NoPassage(e) => complain(2, [e.message])
       BadArgument(e) => complain(2, [e.message])

@@ -2,7 +2,7 @@
 import codec
 import sha256
 import server/scenarios { CommandResult, read_file, run_command }
-import ./samples { ferry }
+import ./samples { carlisle, ferry }
 
 const walk = """
   title A <Short> Walk
@@ -11,6 +11,17 @@ const walk = """
   cue 0:05 10 near oak The oak | Down by the oak & the ash
   pause 0:08 to 0:10
   cue 0:16 28 far mill The mill
+  """
+
+const coast = """
+  length 0:30
+  sign 13|Ale & <beds>
+  cue 0:10 20 far church The spire
+  pause 0:10 to 0:14
+  sign 20 | St Bees
+  cue 0:26 44 far lighthouse The light
+  pause 0:26 to 0:30
+  sign 44 | Land's End
   """
 
 const impossible = """
@@ -30,6 +41,8 @@ fn with_tool(scene: fn()) {
   files = [
     ("walk", walk),
     ("ferry", ferry),
+    ("carlisle", carlisle),
+    ("coast", coast),
     ("impossible", impossible),
     ("typo", "length 1:00\npause 5\nseed \u{1b}"),
   ]
@@ -84,15 +97,79 @@ test "the timetable has verses and lines at the song's own times, and then the c
   })
 }
 
-test "on one frame, the timetable's order is start, verse, cues, lines, pauses and end" {
-  words = "line 0:00 | B\nline 0:01 | C\nline 0:00 | A\nverse 0:01 Two\nverse 0:00 One"
+test "the timetable has each sign on the first frame that reaches it" with scenarios {
+  timetable = """
+       time  pace  speed  what
+    0:00.00   0.0    0.0  start
+    0:00.00   0.0    0.0  verse: One
+    0:00.00   0.0    0.0  sign: Home
+    0:10.00  20.0    1.8  The well (near well)
+    0:17.20  33.1    1.8  sign: Gretna Green
+    0:20.00  37.6    0.0  pause until 0:24.00
+    0:30.00  48.0    1.8  The mill (middle mill)
+    0:40.00  68.0    1.8  verse: Two
+    0:40.00  68.0    1.8  The keep (far castle)
+    0:40.00  68.0    1.8  line: So high
+    0:40.00  68.0    1.8  sign: Naworth
+    0:47.88  82.0    1.8  sign: Carlisle 2 miles
+    0:56.00  96.0    0.0  The Crown (near inn)
+    0:56.00  96.0    0.0  pause until 1:00.00
+    1:00.00  96.0    0.0  end
+    The fastest cranking is 2.1 paces a second.
+    The count-in lasts 0:03.00.
+
+    """
+
+  with_tool(() => {
+    expect run_command("plan carlisle") == CommandResult { stdout: timetable }
+  })
+}
+
+test "a sign where the scroll rests or ends is listed as the scroll gets there" with scenarios {
+  timetable = """
+       time  pace  speed  what
+    0:00.00   0.0    0.0  start
+    0:06.40  13.0    2.1  sign: Ale & <beds>
+    0:10.00  20.0    0.0  The spire (far church)
+    0:10.00  20.0    0.0  sign: St Bees
+    0:10.00  20.0    0.0  pause until 0:14.00
+    0:26.00  44.0    0.0  The light (far lighthouse)
+    0:26.00  44.0    0.0  sign: Land's End
+    0:26.00  44.0    0.0  pause until 0:30.00
+    0:30.00  44.0    0.0  end
+    The fastest cranking is 2.1 paces a second.
+
+    """
+
+  with_tool(() => {
+    expect run_command("plan coast") == CommandResult { stdout: timetable }
+  })
+}
+
+test "a sign beyond the scroll's end is refused by its words, and nothing is saved" with scenarios {
+  command = each("plan song", "paint song .", "still song 0:01", "rehearse song 0:00 0:01 sky.svg")
+  with_tool(() => {
+    scenarios.write_file("song", coast.replace("sign 44", "sign 45"))
+    expect run_command(command) == CommandResult {
+      exit_code: 1,
+      stderr: "scroll: the sign \"Land's End\" (pace 45) is beyond the end: "
+        + "the scroll only reaches pace 44\n",
+    }
+
+    expect read_file("sky.svg") is none
+  })
+}
+
+test "on one frame, the timetable's order is start, verse, cues, lines, signs, pauses and end" {
+  words = "sign 0 | S\nline 0:00 | B\nline 0:01 | C\nline 0:00 | A\nverse 0:01 Two\nverse 0:00 One"
   song = sheet.read("length 0:01\npause 0:00 to 0:01\n{words}\ncue 0:00 0 far oak Oak")
-  expect report.timetable(scene.compose(song)).lines()[1..10].map(row => row[22..]) == [
+  expect report.timetable(scene.compose(song)).lines()[1..11].map(row => row[22..]) == [
     "start",
     "verse: One",
     "Oak (far oak)",
     "line: B",
     "line: A",
+    "sign: S",
     "pause until 0:01.00",
     "verse: Two",
     "line: C",
@@ -253,6 +330,19 @@ test "rehearse saves a passage, and lists the captions that are due in it" with 
 
     expect read_file("out.svg")
       == show.rehearsal(landscape, rehearsal.passage(landscape.song, "0:35.52", "1:00"))
+  })
+}
+
+test "rehearse lists no sign" with scenarios {
+  with_tool(() => {
+    expect run_command("rehearse carlisle Two Two two.svg") == CommandResult {
+      stdout: """
+        Count-in 0:03.00, then 0:40.00 to 1:00.00.
+        0:40.00  0:03.00  I saw the keep / So high
+        0:56.00  0:19.00  And there I laid me down
+
+        """,
+    }
   })
 }
 

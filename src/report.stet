@@ -20,6 +20,7 @@ pub fn timetable(scene: Scene) -> Text {
   }
 
   for it in song.lines { events.push((it.frame, "line: {it.words}")) }
+  for it in song.signs { events.push((crank.arrival(it.paces), "sign: {it.words}")) }
   for it in song.pauses { events.push((it.from, "pause until {timing.clock(it.to)}")) }
   events.push((song.length, "end"))
   events.sort_by(((frame, _)) => frame)

@@ -28,6 +28,25 @@ pub const ferry = """
   line 1:00 | Home
   """
 
+pub const carlisle = """
+  title The Road to Carlisle
+  length 1:00
+  count-in 3
+  sign 82 | Carlisle 2 miles
+  sign 0 | Home
+  verse 0:00 One
+  cue 0:10 20 near well The well | And drank at Mary's well
+  sign 33 | Gretna Green
+  pause 0:20 to 0:24
+  cue 0:30 48 middle mill The mill | The sails went round
+  verse 0:40 Two
+  line 0:40 | So high
+  sign 68 | Naworth
+  cue 0:40 68 far castle The keep | I saw the keep
+  cue 0:56 96 near inn The Crown | And there I laid me down
+  pause 0:56 to 1:00
+  """
+
 // Thirty seconds, with four cues and a pause from frame 275 to 300.
 pub fn random_scene(seed: Int) -> Scene {
   var rng = random.new(seed), paces = 0

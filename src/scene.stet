@@ -6,6 +6,7 @@ import ./layers { Layer, Ticks }
 import ./marks { Mark, are_all_in_view, is_centered }
 import ./piece { Piece }
 import ./scenery
+import ./signs
 import ./song { Song }
 import ./zones
 
@@ -71,6 +72,8 @@ pub fn compose(take song: Song) -> Scene {
   }
 
   turning = crank.plan(song)
+  signs.check_reached(song.signs, turning.end())
+
   var placed = List<Mark>()
   for landmark in song.landmarks { placed.push(marks.place(landmark)) }
   marks.check_views(placed)

@@ -35,6 +35,7 @@ fn outcome(text: Str) -> (Crank?, List<Ground>, List<Mark>, List<Piece>, List<Te
     messages = match failure {
       sheet.Mistakes(e) => panic("{e.messages}")
       crank.Unplayable(e) => e.messages
+      signs.Unreached(e) => e.messages
       marks.Crowded(e) => e.messages
     }
 
@@ -56,4 +57,17 @@ test "lines, verses and a count-in change neither the cranking, the landscape no
   }
 
   expect outcome(words + text) == outcome(text)
+}
+
+test "each sign beyond the end is named, but only once the cranking is known" {
+  text = "length 0:10\nsign 30 | B\nsign 19 | A\nsign 10 | Reached"
+  expect outcome(text).4 == [
+    "the sign \"A\" (pace 19) is beyond the end: the scroll only reaches pace 18",
+    "the sign \"B\" (pace 30) is beyond the end: the scroll only reaches pace 18",
+  ]
+
+  expect outcome("length 0:10\nsign 18 | Reached").4 == []
+
+  rush = "cue 0:01 99 far oak Oak"
+  expect outcome("{text}\n{rush}") == outcome("length 0:10\n{rush}")
 }
