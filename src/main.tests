@@ -235,6 +235,19 @@ test "a landmark that another would cover is named" with scenarios {
   })
 }
 
+test "a sign that would cover a landmark on its cue is refused, and both are named" with scenarios {
+  with_tool(() => {
+    scenarios.write_file("song", "length 0:20\ncue 0:10 20 middle inn The Crown\nsign 22 | Ale")
+    expect run_command("paint song .") == CommandResult {
+      exit_code: 1,
+      stderr: "scroll: \"The Crown\" (0:10.00, pace 20) would be covered by the sign \"Ale\" (pace 22): "
+        + "move them further apart\n",
+    }
+
+    expect read_file("sky.svg") is none
+  })
+}
+
 test "paint saves the animation, the sky and each strip, with its timings" with scenarios {
   with_tool(() => {
     expect run_command("paint walk out") == CommandResult {}

@@ -2,6 +2,7 @@
 import ./layers { Layer, Paces, Ticks, ticks_per_pace }
 import ./piece { Box, Piece }
 import ./sights
+import ./signs { Signpost }
 import ./song { Landmark }
 import ./walker
 
@@ -69,7 +70,7 @@ pub fn Mark.is_hidden_by(self, other: Piece) -> Bool {
     and own.top < box.bottom
 }
 
-// The landmarks that another would hide, with a message for each.
+// The landmarks that another landmark or a sign would hide, with a message for each.
 pub data Crowded { messages: List<Text> }
 
 fn find_blocker(marks: [Mark], index: Int) -> Int? {
@@ -96,7 +97,11 @@ pub spec fn are_all_in_view(marks: [Mark]) -> Bool {
   }
 }
 
-pub fn check_views(marks: [Mark]) {
+fn Mark.covered_by(self, blocker: Str) -> Text {
+  "{@landmark.label()} would be covered by {blocker}: move them further apart"
+}
+
+pub fn check_views(marks: [Mark], signposts: [Signpost]) {
   claim succeeds == are_all_in_view(marks)
 
   var messages = List<Text>()
@@ -108,10 +113,11 @@ pub fn check_views(marks: [Mark]) {
     }
 
     if find_blocker(marks, index) is some(other) {
-      blocker = marks[other].landmark.label()
-      messages.push(
-        "{mark.landmark.label()} would be covered by {blocker}: move them further apart"
-      )
+      messages.push(mark.covered_by(marks[other].landmark.label()))
+    }
+
+    for post in signposts {
+      if mark.is_hidden_by(post.piece) { messages.push(mark.covered_by(post.sign.label())) }
     }
   }
 

@@ -3,7 +3,7 @@ import ./song { Sight }
 
 fn complaints(cues: Str) -> List<Text> {
   marks = sheet.read("length 1:00\n{cues}").landmarks.map(landmark => place(landmark))
-  check_views(marks) catch e { return e.messages }
+  check_views(marks, []) catch e { return e.messages }
   []
 }
 

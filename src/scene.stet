@@ -6,7 +6,7 @@ import ./layers { Layer, Ticks }
 import ./marks { Mark, are_all_in_view, is_centered }
 import ./piece { Piece }
 import ./scenery
-import ./signs
+import ./signs { Signpost }
 import ./song { Song }
 import ./zones
 
@@ -15,6 +15,7 @@ pub type Scene {
   pub readonly crank: Crank,
   pub readonly grounds: List<Ground>,  // from the back to the front
   pub readonly marks: List<Mark>,
+  pub readonly signposts: List<Signpost>,
   pub readonly scenery: List<Piece>,
 }
   // The crank meets each cue, rests in each pause and keeps its limits.
@@ -66,7 +67,7 @@ pub fn compose(take song: Song) -> Scene {
     marks.check_views called and marks.check_views never returned _
   }
 
-  claim before marks.check_views(all) {
+  claim before marks.check_views(all, _) {
     all.size == (old song).landmarks.size
       and every i in 0..all.size { all[i].landmark == (old song).landmarks[i] }
   }
@@ -76,7 +77,8 @@ pub fn compose(take song: Song) -> Scene {
 
   var placed = List<Mark>()
   for landmark in song.landmarks { placed.push(marks.place(landmark)) }
-  marks.check_views(placed)
+  signposts = song.signs.map(sign => signs.place(sign))
+  marks.check_views(placed, signposts)
 
   var grounds = List<Ground>(), props = List<Piece>()
   for layer in Layer.all {
@@ -88,5 +90,5 @@ pub fn compose(take song: Song) -> Scene {
   }
 
   cleared = scenery.clear_views(props, placed)
-  Scene { song, crank: turning, grounds, marks: placed, scenery: cleared }
+  Scene { song, crank: turning, grounds, marks: placed, signposts, scenery: cleared }
 }

@@ -71,3 +71,30 @@ test "each sign beyond the end is named, but only once the cranking is known" {
   rush = "cue 0:01 99 far oak Oak"
   expect outcome("{text}\n{rush}") == outcome("length 0:10\n{rush}")
 }
+
+test "every sign that would cover a landmark is named, along with the landmarks that would" {
+  cues = "length 0:20\ncue 0:10 20 far mill A\ncue 0:11 22 near oak B"
+  advice = "move them further apart"
+  expect outcome("{cues}\nsign 25 | Y\nsign 18 | X\nsign 32 | Z").4 == [
+    "\"A\" (0:10.00, pace 20) would be covered by \"B\" (0:11.00, pace 22): {advice}",
+    "\"B\" (0:11.00, pace 22) would be covered by the sign \"X\" (pace 18): {advice}",
+    "\"B\" (0:11.00, pace 22) would be covered by the sign \"Y\" (pace 25): {advice}",
+  ]
+
+  expect outcome("{cues}\nsign 99 | Z").4.map(it => it.contains("beyond the end")) == [true]
+}
+
+test "signs change neither the cranking, its refusals nor the rest of the landscape" (seed: Int) {
+  var rng = random.new(seed)
+  text = odd_sheet(edit rng)
+  plain = outcome(text)
+  first = rng.below(3) * 3
+  signed = outcome(
+    "sign {first} | S\n{if rng.below(2) == 0 { "sign {first + 7} | T" } else { "" }}\n{text}"
+  )
+  if signed.4.any(it => it.contains("the sign ")) {
+    expect plain.4.all(it => it.contains("would be covered"))
+  } else {
+    expect signed == plain
+  }
+}

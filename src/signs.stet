@@ -1,6 +1,33 @@
 // The signposts beside the road.
-import ./layers { Ticks, ticks_per_pace }
+import ./figure { Figure }
+import ./layers { Layer, Ticks, ticks_per_pace }
+import ./piece { Piece }
 import ./song { Sign }
+
+// In pixels.
+const height = 150
+const board_width = 180
+const board_height = 44
+const border = 4
+
+// A sign, with the piece that shows its post and its board.
+pub data Signpost { sign: Sign, piece: Piece }
+
+fn draw() -> Figure {
+  var it = Figure()
+  board = height - board_height
+  it.block(:wood, 0, 0, 10, board)
+  it.block(:bark, 4, 0, 2, board)
+  it.block(:wood, 0, board, board_width, board_height)
+  it.block(:cream, 0, board + border, board_width - 2 * border, board_height - 2 * border)
+  it
+}
+
+pub fn place(sign: Sign) -> Signpost {
+  x = Layer.road.strip_x(sign.paces)
+  piece = Piece { layer: :road, figure: draw(), x, y: layers.track_top - 2, scale: 100 }
+  Signpost { sign, piece }
+}
 
 // The signs that the scroll never reaches, with a message for each.
 pub data Unreached { messages: List<Text> }
