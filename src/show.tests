@@ -308,3 +308,25 @@ test "the longest song's time and count fit beside a prompt" {
   expect read_prompter(player, 6_030_000) == ["100:00", words, "in 1200"]
   expect read_prompter(player, 7_230_000) == ["120:00"]
 }
+
+// A sign's board is 180 pixels wide, and fills the rows from 328 to 372. The road's gear is 30.
+test "a sign is refused just where its board would meet a landmark on its cue" {
+  cue = "cue 0:02 10 {each("far", "middle", "near")} {each(song.Sight.all).name} A"
+  text = "length 0:05\ntop-speed 20\n{cue}"
+  shapes = viewer.open(still(scene_of(text), 50)).shapes()
+  box = box_of(shapes.filter(it => it.title == "A"))
+  for paces in 2..=18 {
+    middle = F64(480 + 30 * (paces - 10))
+    board = viewer.Box { left: middle - 90.0, right: middle + 90.0, top: 328.0, bottom: 372.0 }
+    is_clear = board.within(box).is_empty()
+    landscape = scene_of("{text}\nsign {paces} | S") catch _ {
+      expect not is_clear
+      continue
+    }
+
+    expect is_clear
+    if paces is 5 | 10 | 16 {
+      expect_in_full_view(viewer.open(still(landscape, 50)).shapes(), landscape.song.landmarks[0])
+    }
+  }
+}

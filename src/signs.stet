@@ -1,6 +1,7 @@
 // The signposts beside the road.
 import ./figure { Figure }
 import ./layers { Layer, Ticks, ticks_per_pace }
+import ./lettering
 import ./piece { Piece }
 import ./song { Sign }
 
@@ -9,6 +10,7 @@ const height = 150
 const board_width = 180
 const board_height = 44
 const border = 4
+const padding = 4  // between the border and the words
 
 // A sign, with the piece that shows its post and its board.
 pub data Signpost { sign: Sign, piece: Piece }
@@ -21,6 +23,16 @@ fn draw() -> Figure {
   it.block(:wood, 0, board, board_width, board_height)
   it.block(:cream, 0, board + border, board_width - 2 * border, board_height - 2 * border)
   it
+}
+
+// Long words are set smaller, so that they fit on the board.
+pub fn Signpost.font_size(self) -> F64 {
+  lettering.size_to_fit(@sign.words, F64(board_width - 2 * (border + padding)), 24.0)
+}
+
+// The y on which the words stand, which puts them halfway up the board.
+pub fn Signpost.baseline(self) -> F64 {
+  F64(@piece.y - height + board_height / 2) + @font_size() / 3.0
 }
 
 pub fn place(sign: Sign) -> Signpost {

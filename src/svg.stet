@@ -5,6 +5,7 @@ import ./ground { Ground, Span, step }
 import ./layers { Layer, window_height, window_width }
 import ./piece { Piece }
 import ./scene { Scene }
+import ./signs { Signpost }
 import ./song { Country }
 
 // The air tints each layer by this percentage of a color, so the distance is pale and the verge is
@@ -49,6 +50,11 @@ pub fn shapes(all: [Shape], tint: Tint = Tint { rgb: 0, percent: 0 }) -> Html {
 fn piece(it: Piece, tint: Tint) -> Html {
   scale = F64(it.scale) / 100.0
   "<g transform='translate({it.x} {it.y}) scale({scale} {-scale})'>{shapes(it.figure.shapes, tint)}</g>\n"
+}
+
+fn signpost(it: Signpost, tint: Tint) -> Html {
+  words: Html = "<text x='{it.piece.x}' y='{it.baseline().to_fixed(1)}' font-size='{it.font_size().to_fixed(1)}'>{it.sign.words}</text>"
+  "<g class='sign' fill='{tint.color(:ink)}' text-anchor='middle'>{piece(it.piece, tint)}{words}</g>\n"
 }
 
 // The curve keeps between the heights, so it never rises above the highest of them.
@@ -148,6 +154,10 @@ pub fn layer(scene: Scene, ground: Ground) -> Html {
       picture = piece(mark.piece, Tint { ..tint, percent: tint.percent / 3 })
       parts.push("<g class='landmark'><title>{mark.landmark.name}</title>{picture}</g>\n")
     }
+  }
+
+  for it in scene.signposts {
+    if it.piece.layer == ground.layer { parts.push(signpost(it, tint)) }
   }
 
   "{land(ground)}{parts}"

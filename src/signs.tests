@@ -1,0 +1,111 @@
+// These tests look at the signs in the viewer.
+import random
+import ./playback { Playback }
+import ./samples { carlisle, random_words, scene_of }
+import ./show
+import ./strips
+import ./viewer { Box, Shape, are_alike, are_equal, box_of }
+
+// A sign's four shapes come just before its words, and the last of them is the pale ground.
+fn sign_in(shapes: [Shape], words: Str) -> [Shape] {
+  expect shapes.count(it => it.words == words) == 1
+  at = shapes.find_where(it => it.words == words) else panic("a sign is missing")
+  shapes[at - 4..at + 1]
+}
+
+fn expect_sign_at(shapes: [Shape], words: Str, x: F64) {
+  own = sign_in(shapes, words)
+  box = box_of(own)
+  expect are_equal(box.left, x - 90.0) and are_equal(box.right, x + 90.0)
+  expect box.top == 328.0 and box.bottom == 478.0
+  expect are_equal(own[4].box().left, x) and own[4].anchor == "middle"
+  expect own.all(it => it.opacity == 1.0 and it.clip.within(box) == box)
+}
+
+// The cues hold the crank at the signs: at the start, in mid-roll and at the end.
+const journey = """
+  length 0:06
+  top-speed 20
+  count-in 1
+  sign 0 | Home
+  sign 17 | Ale & <beds>
+  cue 0:03 17 far mill A
+  sign 30 | Land's End
+  cue 0:06 30 far oak B
+  """
+
+test "at its distance a sign is in the middle of every picture, and at that place on the strip" {
+  (words, frame) = each(("Home", 0), ("Ale & <beds>", 75), ("Land's End", 150))
+  landscape = scene_of(journey)
+  picture = viewer.open(show.still(landscape, frame)).shapes()
+  expect_sign_at(picture, words, 480.0)
+  expect_sign_at(viewer.open(show.animation(landscape)).shapes(1000 + frame * 40), words, 480.0)
+
+  passage = Playback { count_in: 2, from: frame, to: 150 }
+  expect_sign_at(viewer.open(show.rehearsal(landscape, passage)).shapes(2000), words, 480.0)
+
+  land = picture.first_where(it => it.group == "road") else panic("there's no road")
+  paper = viewer.open(strips.strip(landscape, landscape.grounds[Int(Layer.road)]))
+  expect_sign_at(paper.shapes(), words, 480.0 - land.matrix.e)
+}
+
+test "a sign that falls between two frames passes the middle as the timetable lists it" {
+  player = viewer.open(show.animation(scene_of(carlisle)))
+  for (words, millis) in [("Gretna Green", 17_200), ("Carlisle 2 miles", 47_880)] {
+    places =
+      [millis - 40, millis].map(now => sign_in(player.shapes(3000 + now), words)[4].box().left)
+    expect places[0] > 480.0 >= places[1]
+  }
+}
+
+test "a sign is over the road's scenery and behind the walker, who doesn't hide its words" {
+  country = each("meadow", "forest", "town", "shore")
+  landscape = scene_of("length 0:01\n{country} 0 to 99\nsign 0 | Home")
+  shapes = viewer.open(show.still(landscape, 0)).shapes()
+  own = sign_in(shapes, "Home")
+  expect are_alike(shapes.filter(it => it.group == "road").last_items(5), own)
+
+  order = shapes.chunks_by(it => it.group).map(run => run[0].group)
+  expect order.join(" ").trim() == "peaks far middle near road walker verge"
+  expect own[3].box().bottom < box_of(shapes.filter(it => it.group == "walker")).top
+}
+
+test "any words are dark on the pale board, and are only shrunk if they take much of it" (
+  seed: Int,
+) {
+  var rng = random.new(seed)
+  words = random_words(edit rng, [2, 24][rng.below(2)])
+  shapes = viewer.open(show.still(scene_of("length 0:01\nsign 0 | {words}"), 0)).shapes()
+  [_, _, board, ground, text] = sign_in(shapes, words) else panic("a sign has five shapes")
+  expect board.box() == Box { left: 390.0, right: 570.0, top: 328.0, bottom: 372.0 }
+
+  box = text.words_box()
+  expect box.within(ground.box()) == box and not text.is_flipped()
+  expect text.font_size == 24.0 or box.right - box.left > 80.0
+  expect viewer.have_contrast(text.fill, ground.fill)
+  expect viewer.channels(text.fill).sum() < viewer.channels(ground.fill).sum()
+}
+
+// Takes the signs out of a document. Each is a group that ends with its words.
+fn without_signs(document: Str) -> Text {
+  var rest = ""
+  for index, part in document.split_text("<g class='sign'") {
+    rest.add(if index == 0 { part } else { part.cut_text("</text></g>\n").1 else "" })
+  }
+
+  rest
+}
+
+test "signs add nothing to a picture but themselves: no caption, no prompt and no timing mark" {
+  signed = scene_of(carlisle)
+  plain = scene_of(carlisle.replace("sign ", "# "))
+  passage = Playback { count_in: 3, from: 0, to: 1500 }
+  expect without_signs(show.animation(signed)) == show.animation(plain)
+  expect without_signs(show.still(signed, 430)) == show.still(plain, 430)
+  expect without_signs(show.rehearsal(signed, passage)) == show.rehearsal(plain, passage)
+  for index, ground in signed.grounds {
+    paper = strips.strip(signed, ground)
+    expect paper.count("<g class='sign'") == if ground.layer is :road { 4 } else { 0 }
+    expect without_signs(paper) == strips.strip(plain, plain.grounds[index])
+  }
+}
