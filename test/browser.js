@@ -88,6 +88,25 @@ function checkRehearsal(rehearsal, performance) {
   return frames;
 }
 
+// Naworth is at the distance of the cue at 0:40.
+function checkSigns(scroll) {
+  stopAt(scroll, 40);
+  const signs = [...scroll.querySelectorAll(".sign")];
+  for (const sign of signs) {
+    const name = sign.querySelector("text").textContent;
+    const box = sign.getBoundingClientRect();
+    const words = sign.querySelector("text").getBoundingClientRect();
+    const ground = sign.querySelector("path:last-child").getBoundingClientRect();
+    check(Math.round(box.width) === 180 && Math.round(box.height) === 150, `${name} is the wrong size`);
+    check(ground.left < words.left && words.right < ground.right, `${name} is too wide for its board`);
+    check(ground.top < words.top && words.bottom < ground.bottom, `${name} is too tall for its board`);
+    const isCentered = Math.abs((box.left + box.right) / 2 - 480) < 0.01;
+    check(isCentered === (name === "Naworth"), `${name} is in the wrong place`);
+  }
+
+  return signs.length;
+}
+
 function checkAll(scroll) {
   const pictures = [...document.querySelectorAll("script[id$='.svg']")];
   for (const it of pictures) {
@@ -99,7 +118,8 @@ function checkAll(scroll) {
   for (const [, time, name, words] of cues) checkCue(scroll, time, name, words);
   checkEnding(scroll, seconds(song.match(/^length (\S+)/m)[1]));
   const frames = checkRehearsal(ferryRehearsal, ferryPerformance);
-  return `${pictures.length} pictures, ${cues.length} cues and ${frames} frames of a rehearsal are right`;
+  const signs = checkSigns(carlisle);
+  return `${pictures.length} pictures, ${cues.length} cues, ${signs} signs and ${frames} frames of a rehearsal are right`;
 }
 
 function report(scroll) {
@@ -114,7 +134,8 @@ function report(scroll) {
 }
 
 // An animation's clock only starts after the page's load event.
-const [animation, ferryRehearsal, ferryPerformance] = ["scroll", "rehearsal", "performance"].map(
+const names = ["scroll", "rehearsal", "performance", "signs"];
+const [animation, ferryRehearsal, ferryPerformance, carlisle] = names.map(
   (name) => document.body.appendChild(parse(document.getElementById(`${name}.svg`))),
 );
 addEventListener("load", () => setTimeout(report, 0, animation));

@@ -15,6 +15,9 @@ ferry=$(dirname "$0")/../examples/ferry.txt
 mv ferry/scroll.svg out/performance.svg
 "$PROGRAM" rehearse "$ferry" 0:28.5 0:41 out/rehearsal.svg > listing
 
+"$PROGRAM" paint "$(dirname "$0")/../examples/carlisle.txt" carlisle
+mv carlisle/scroll.svg out/signs.svg
+
 # The page holds the cue sheet and each picture as text, so it loads nothing.
 {
   echo "<!doctype html><meta charset='utf-8'><body style='margin: 0'>"
@@ -31,5 +34,5 @@ HOME=$PWD "$browser" --headless --no-sandbox --disable-gpu --disable-background-
   --dump-dom page.html > dom 2> log || { cat log; exit 1; }
 
 verdict=$(sed -n 's/.*<output>\(.*\)<\/output>.*/\1/p' dom)
-expected="10 pictures, 11 cues and 387 frames of a rehearsal are right"
+expected="11 pictures, 11 cues, 5 signs and 387 frames of a rehearsal are right"
 [ "$verdict" = "$expected" ] || { echo "Chromium says: $verdict"; exit 1; }
