@@ -13,12 +13,15 @@ const frames_to_top_speed = 2 * frames_per_second
 
 pub type Crank { pub readonly positions: List<Ticks> } where positions.size > 0
   claim every position in @positions { position <= @positions[@positions.size - 1] }
+  claim @positions.is_sorted()
 
 pub fn Crank.end(self) -> Ticks { @positions[@positions.size - 1] }
 
 // The first frame on which the crank has reached this distance.
 pub fn Crank.arrival(self, paces: Paces) -> Frame {
   require paces * ticks_per_pace <= @end()
+  claim result < @positions.size and @positions[result] >= paces * 10_000
+  claim every frame in 0..result { @positions[frame] < paces * 10_000 }
 
   @positions.partition_point(position => position < paces * ticks_per_pace)
 }
@@ -120,10 +123,17 @@ fn outcome(song: Song) -> Outcome {
   :cranked(plan(song) catch e { return :refused(e.messages) })
 }
 
-// Lines, verses and the count-in change neither the cranking nor the cues that it can't meet.
+// Lines, verses, signs and the count-in change neither the cranking nor the cues that it can't
+// meet.
 pub proof fn words_change_nothing(song: Song, other: Song) {
   require song.is_in_order()
-  require other
-    == Song { ..song, count_in: other.count_in, lines: other.lines, verses: other.verses }
+  require other == Song {
+    ..song,
+    count_in: other.count_in,
+    lines: other.lines,
+    verses: other.verses,
+    signs: other.signs,
+  }
+
   claim outcome(song) == outcome(other)
 }

@@ -101,8 +101,14 @@ fn Mark.covered_by(self, blocker: Str) -> Text {
   "{@landmark.label()} would be covered by {blocker}: move them further apart"
 }
 
+pub spec fn are_clear_of_signs(marks: [Mark], signposts: [Signpost]) -> Bool {
+  every mark in marks {
+    every post in signposts { mark.is_clear_of(post.piece) }
+  }
+}
+
 pub fn check_views(marks: [Mark], signposts: [Signpost]) {
-  claim succeeds == are_all_in_view(marks)
+  claim succeeds == (are_all_in_view(marks) and are_clear_of_signs(marks, signposts))
 
   var messages = List<Text>()
   for index, mark in marks {

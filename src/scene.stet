@@ -40,6 +40,8 @@ pub type Scene {
   }
   // No other landmark covers it then.
   claim are_all_in_view(@marks)
+  // Nor does a sign.
+  claim marks.are_clear_of_signs(@marks, @signposts)
   // Nor does a tree, a house or any other prop.
   claim every piece in @scenery {
     every it in @marks { it.is_clear_of(piece) }
@@ -54,6 +56,15 @@ pub type Scene {
   }
   // Nor does nearer water, the track or the walker.
   claim every it in @marks { it.is_above_foreground() }
+  // Every sign is there, on the road's strip.
+  claim @signposts.size == @song.signs.size and every i in 0..@signposts.size {
+    @signposts[i].sign == @song.signs[i] and @signposts[i].piece.layer is :road
+  }
+  // The crank gets as far as its distance, and it's in the middle of the window there.
+  claim every it in @signposts {
+    it.sign.paces * 10_000 <= @crank.positions[@song.length]
+      and is_centered(it.piece, it.sign.paces * 10_000)
+  }
 
 pub fn compose(take song: Song) -> Scene {
   proved require song.is_in_order()
@@ -62,9 +73,22 @@ pub fn compose(take song: Song) -> Scene {
     every way: List<Ticks> { not crank.plays(old song, way) }
   }
 
+  // The scene has the planner's cranking, in which signs have no say.
+  claim if succeeds { result.crank == crank.plan(old song) }
+
+  // A sign is only refused for its distance if that cranking stops short of it.
+  claim if fails signs.Unreached(_) {
+    any it in (old song).signs { it.paces * 10_000 > crank.plan(old song).end() }
+  }
+
   // Only the proved check refuses landmarks for cover, and it's shown each of them just once.
   claim if fails marks.Crowded(_) {
     marks.check_views called and marks.check_views never returned _
+  }
+
+  claim before marks.check_views(_, posts) {
+    posts.size == (old song).signs.size
+      and every i in 0..posts.size { posts[i].sign == (old song).signs[i] }
   }
 
   claim before marks.check_views(all, _) {

@@ -45,6 +45,8 @@ pub fn place(sign: Sign) -> Signpost {
 pub data Unreached { messages: List<Text> }
 
 pub fn check_reached(signs: [Sign], end: Ticks) {
+  claim succeeds == every sign in signs { sign.paces * 10_000 <= end }
+
   var messages = List<Text>()
   for sign in signs {
     if sign.paces * ticks_per_pace > end {
