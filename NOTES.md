@@ -2,7 +2,7 @@
 
 ## Open questions about the spec
 - **What should happen when a sign would cover a landmark on its cue?** The ticket doesn't say. A
-  sign 150 pixels tall stands in front of a near or middle landmark that's within about five paces,
+  sign 150 pixels tall stands in front of a near or middle landmark that's up to six paces away,
   and rule 2 forbids that. So such a sheet is refused, and both are named. The sign isn't moved,
   shrunk or left out. A far landmark is always above it, so those two may share a distance.
 

@@ -35,6 +35,7 @@ It exits with 1 if the sheet is refused, and with 2 for a wrong argument or trou
 | `cue TIME PACES LAYER PICTURE NAME` | A landmark, so many paces from the start. Its line of the song may follow a `\|`. |
 | `line TIME \| WORDS` | A sung line with no landmark. It's a caption, as a cue's line is. |
 | `verse TIME NAME` | A verse, which lasts until the next. It's marked on the road's strip. Its name and its time are its own, and its name can't read as a time. |
+| `sign PACES \| WORDS` | A signpost behind the track, in the middle of the window at that distance. It has no time of its own, and the timetable lists it when the crank gets there. |
 | `pause TIME to TIME` | The scroll stands still. |
 | `forest PACES to PACES` | A stretch of country, which may also be `town` or `shore`. The rest is `meadow`. |
 | `length TIME` | How long the song is, up to 120:00. |
@@ -48,7 +49,12 @@ A time is written 1:05 or 1:05.5, and goes to the nearest of 25 frames a second.
 enough.
 
 A cue is refused, by name, if it needs backward travel or too much speed, or if another landmark
-would cover it.
+or a sign would cover it.
+
+Signs have to be at least seven paces apart, and no further along than the scroll goes. A sign is
+tall enough to cover a near or middle landmark on its cue, and then the sheet is refused and both are
+named. Seven paces between them is always enough, and a far landmark needs none. So to name a town
+as its church goes by, put the church on the far layer. examples/carlisle.txt has signs.
 
 ## Rehearsing
 
@@ -69,14 +75,18 @@ opening the file, and its words.
 **Proved,** of the scene that the pictures are drawn from:
 - Every landmark is on its layer, with its foot halfway across the window when the crank is at its
   distance.
-- No other landmark, and no tree, house or other prop on its layer or a nearer one, overlaps it then.
+- No other landmark, and no sign, tree, house or other prop on its layer or a nearer one, overlaps it
+  then. That a sign's words keep to its board is only tested.
 - Nearer hills, nearer waterlines, the track and the walker's body are all lower than its foot.
+- Every sign is on the road's layer, no further along than the crank goes, with its foot halfway
+  across the window when the crank is at its distance.
 - There's one strip for each layer, in order from the back, and none runs out before the song ends.
 - Whenever the crank turns, every layer moves, and a nearer one moves more than a farther one.
 
 **Proved,** of what's refused or left out:
 - A song is refused for its speed or direction only if no cranking within the limits could play it.
 - Landmarks are refused for cover, and a prop is cleared away, only where their boxes do overlap.
+- A sheet is refused for a sign beyond the end only if the planned cranking stops short of one.
 - `paint` makes no folder and saves no picture unless the sheet was accepted.
 - `rehearse` judges the sheet before the passage. It saves nothing unless both were accepted and
   FILE was found not to be the sheet, and lists nothing until it has saved.
@@ -89,6 +99,10 @@ opening the file, and its words.
 - A countdown has one number on each frame, which is the seconds left, rounded up.
 - Lines, verses and the count-in never change the cranking, or which cues are refused for their
   speed or direction. That they leave the landscape and cover alone is only tested.
+- Nor do signs change the cranking or those refusals. That they leave the rest of the landscape alone
+  is only tested.
+- The frame that's found for a distance is the first on which the crank has reached it. That a sign's
+  row in the timetable shows that frame is only tested.
 
 The proofs stop at the scene and the schedule. The one that goes further is that no bay is asked for
 above its layer's waterline. None of them is about the SVG's text, and none rules out a panic.
@@ -104,19 +118,24 @@ That the planner always passes this check is only tested.
   - On its cue, each landmark is centered and nothing is painted over it, be it a prop, a hill,
     water, the walker or the caption. That's tried for every picture, layer and country.
   - On every frame, each layer is where the crank puts it, and it stays there when the song ends.
+  - A sign has its size, and is centered at its distance in the animation, a still and a rehearsal,
+    and at that place on the road's strip. It's over the road's scenery and behind the walker, with
+    its words above her. Signs add nothing else to a picture.
   - Stills match the animation, and captions come on time and can be read.
   - On every frame of a rehearsal, the window matches the performance's, and the caption, the time,
     the prompt and its count are as the sheet says. A count-in has only the title and its count.
   - Each strip matches its layer and is long enough, and each timing mark is where the window's
     middle is at that time.
-  - Captions, prompts and labels fit their pictures, and none is printed over another. That's
+  - Captions, prompts, labels and signs fit their pictures, and none is printed over another. That's
     measured with the widths of Times, so a much wider font may not fit.
-- That a real browser agrees. test/browser.sh plays the example and a rehearsal in Chromium, and is
+- That a real browser agrees. test/browser.sh plays the examples and a rehearsal in Chromium, and is
   skipped if that isn't installed. No other browser has been tried.
 - Which cues a refusal names. That's compared with an exhaustive search on small journeys.
 - That the crank keeps a steady pace where it can. The limits alone would let it stop and start.
 - That each landmark has the picture that its cue names, balanced about its foot and inside the
   window, that ships are in water and the rest on land, and that forests, towns and shores are where
   the sheet puts them. That an inn looks like an inn is only checked by eye.
-- Reading the sheet, where a verse ends, the messages, what's printed, and that a seed always paints
-  the same landscape.
+- That a sheet with no signs gives the same pictures and timetable as before there were any. That's
+  tried on one song, against digests from the older program.
+- Reading the sheet, the gap between signs, where a verse ends, the messages, what's printed, and
+  that a seed always paints the same landscape.

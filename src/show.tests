@@ -321,6 +321,9 @@ test "a sign is refused just where its board would meet a landmark on its cue" {
     is_clear = board.within(box).is_empty()
     landscape = scene_of("{text}\nsign {paces} | S") catch _ {
       expect not is_clear
+
+      // README.md promises that seven paces is enough, and that a far landmark needs no room.
+      expect (paces - 10).abs() < 7 and not cue.contains(" far ")
       continue
     }
 
