@@ -72,50 +72,52 @@ opening the file, and its words.
 
 ## What's proved, checked and tested
 
-**Proved,** of the scene that the pictures are drawn from:
-- Every landmark is on its layer, with its foot halfway across the window when the crank is at its
-  distance.
-- No other landmark, and no sign, tree, house or other prop on its layer or a nearer one, overlaps it
-  then. That a sign's words keep to its board is only tested.
-- Nearer hills, nearer waterlines, the track and the walker's body are all lower than its foot.
-- Every sign is on the road's layer, no further along than the crank goes, with its foot halfway
-  across the window when the crank is at its distance.
+The proofs start from the sheet once it has been read. They cover where things are placed and when
+they're shown, and not the SVG that's written from that. Reading the sheet and writing the SVG are
+only tested. No proof rules out a crash.
+
+**Proved,** of where things are placed:
+- Every landmark is on its layer, and stands in the middle of the window when the crank is at its
+  distance. That the crank is there on its cue is checked on every run, as below.
+- At that moment no other landmark, sign, tree, house or other scenery on its layer or a nearer one
+  overlaps it.
+- Nearer hills, nearer waterlines, the track and the walker's body are all lower than its base.
+- Every sign is on the road's layer, and stands in the middle of the window when the crank is at its
+  distance. The crank always gets that far. Nothing keeps the verge from hiding a sign.
 - There's one strip for each layer, in order from the back, and none runs out before the song ends.
 - Whenever the crank turns, every layer moves, and a nearer one moves more than a farther one.
 
 **Proved,** of what's refused or left out:
-- A song is refused for its speed or direction only if no cranking within the limits could play it.
-- Landmarks are refused for cover, and a prop is cleared away, only where their boxes do overlap.
+- A song is refused for its speed or direction only if no cranking could keep all the crank's rules,
+  which are listed below.
+- A sheet is refused for cover, or scenery is cleared away, only if the box around a landmark meets
+  the box around something that isn't behind it on its cue. The pictures themselves may not touch.
 - A sheet is refused for a sign beyond the end only if the planned cranking stops short of one.
 - `paint` makes no folder and saves no picture unless the sheet was accepted.
-- `rehearse` judges the sheet before the passage. It saves nothing unless both were accepted and
+- `rehearse` judges the sheet before FROM and TO. It saves nothing unless all three were accepted and
   FILE was found not to be the sheet, and lists nothing until it has saved.
 
-**Proved,** of the schedule that an animation is drawn from:
-- At each moment of the song, count-in included, a rehearsal has the performance's frame in its
-  window. Before the song that's the first frame, and after the passage it's TO.
+**Proved,** of when things are shown:
+- A rehearsal's window shows the same frame as the performance at each moment of the song, during
+  its count-in too. It holds the first frame for any time before 0:00, and stays on TO at the end.
 - Each caption in the passage is prompted, from when the one before it appears until the very frame
   on which it's the caption itself. Making captions from the cues and lines is only tested.
 - A countdown has one number on each frame, which is the seconds left, rounded up.
-- Lines, verses and the count-in never change the cranking, or which cues are refused for their
-  speed or direction. That they leave the landscape and cover alone is only tested.
-- Nor do signs change the cranking or those refusals. That they leave the rest of the landscape alone
-  is only tested.
-- The frame that's found for a distance is the first on which the crank has reached it. That a sign's
-  row in the timetable shows that frame is only tested.
+- Lines, verses, signs and the count-in never change the cranking, or which cues are refused for
+  their speed or direction. That they leave the rest of the landscape alone is only tested, and so
+  is that only signs among them can get a sheet refused for cover.
+- A sign's time is the first frame on which the crank has reached it. That its row in the timetable
+  shows that time is only tested.
 
-The proofs stop at the scene and the schedule. The one that goes further is that no bay is asked for
-above its layer's waterline. None of them is about the SVG's text, and none rules out a panic.
-
-**Checked on every run,** which stops rather than paint a wrong scroll: the crank starts at pace 0,
-is at each landmark's distance on its cue frame, never turns backward or exceeds the top speed, is
-still in each pause and at the end, and takes at least two seconds between rest and the top speed.
-That the planner always passes this check is only tested.
+**Checked on every run** are the crank's rules. It starts at rest at pace 0, is at each landmark's
+distance on its cue frame, never turns backward or exceeds the top speed, is still in each pause and
+at the end, and takes at least two seconds between rest and the top speed. If a plan broke one, the
+program would stop rather than paint a wrong scroll. That no plan ever does is only tested.
 
 **Only tested:**
-- That the SVG shows the scene. The tests play it in a small viewer of their own (src/viewer.tests),
-  which refuses any markup that it doesn't know.
-  - On its cue, each landmark is centered and nothing is painted over it, be it a prop, a hill,
+- That the SVG shows what was planned. The tests play it in a small viewer of their own
+  (src/viewer.tests), which refuses any markup that it doesn't know.
+  - On its cue, each landmark is centered and nothing is painted over it, be it scenery, a hill,
     water, the walker or the caption. That's tried for every picture, layer and country.
   - On every frame, each layer is where the crank puts it, and it stays there when the song ends.
   - A sign has its size, and is centered at its distance in the animation, a still and a rehearsal,
@@ -130,9 +132,10 @@ That the planner always passes this check is only tested.
     measured with the widths of Times, so a much wider font may not fit.
 - That a real browser agrees. test/browser.sh plays the examples and a rehearsal in Chromium, and is
   skipped if that isn't installed. No other browser has been tried.
-- Which cues a refusal names. That's compared with an exhaustive search on small journeys.
+- Which cues a refusal names. For speed and direction, that's compared with an exhaustive search on
+  small journeys. If several landmarks would cover one, its message names only the first of them.
 - That the crank keeps a steady pace where it can. The limits alone would let it stop and start.
-- That each landmark has the picture that its cue names, balanced about its foot and inside the
+- That each landmark has the picture that its cue names, balanced about its base and inside the
   window, that ships are in water and the rest on land, and that forests, towns and shores are where
   the sheet puts them. That an inn looks like an inn is only checked by eye.
 - That a sheet with no signs gives the same pictures and timetable as before there were any. That's
