@@ -58,3 +58,60 @@ These aren't bugs, but each could hurt a user.
   couldn't be saved, it exited with 2, and left a new animation and two new strips beside three old ones.
 - **A still holds the whole landscape,** as a rehearsal does. One from the two-hour song was 156 MB,
   and took Chromium over two minutes to show. One from a 20-minute song took under two seconds.
+
+## 2027-01-09, a second look at the same code (183c49f)
+One more small bug, in reading the sheet. The two above are still there. I found no wrong cranking,
+no misplaced landmark, no panic and no lost data.
+
+### Tried
+- 12,000 sheets built from a known cranking that keeps to the very edge of the limits. None was
+  refused for its speed or direction. I then added impossible cues, and moved each to the pace that
+  its refusal names and one beyond. No message understated what the crank can do.
+- 3,000 random sheets with verses, lines, count-ins and stretches. The 1,931 rehearsals matched a
+  separate model on every frame (window, caption, time, prompt and count), and so did their lists.
+  The rest were a refused sheet and passages that ran backward. Timing marks matched the animation,
+  and shuffling a sheet's lines changed no picture.
+- Playing in Chromium in real time, and 180 cues of a two-hour song with its scenery taken out. Each
+  was within a quarter of a pixel of the middle, under its own caption.
+- 14,000 different characters in a line, Unicode spaces and line breaks, the widths of real place
+  names on signs, every pair of landmarks 10 to 14 paces apart, odd output paths, and a full
+  standard output.
+
+### Bug
+**A sign or a line with no words is accepted if its blank is a Unicode space.** Here `<NBSP>` stands
+for one no-break space, U+00A0, as in text pasted from a web page.
+
+    length 1:00
+    sign 30 | <NBSP>
+
+It should exit with 1, as it does for a plain space, since the ticket makes missing words a mistake.
+`plan` exits with 0 and prints an empty `sign:` row, and `paint` saves a blank board. `plan` also
+accepts a sign of U+3000, the space of a Japanese keyboard, and `line 0:10 | <NBSP>`. With
+`cue 0:10 20 near well The well |<NBSP>`, `rehearse` lists a blank caption. It should list "The well",
+since NOTES.md makes a caption "a cue's line or else its name".
+
+### For the owner to decide
+These aren't bugs, but each could hurt a user.
+- **A long song plays jerkily, and so does a short rehearsal of it.** In Chromium with no GPU, a
+  forest at 2 paces a second drew 28 to 46 frames a second for a 4-minute song, about 20 for 10
+  minutes, and 7 for 30 minutes. A 20-second rehearsal of that last one drew 7 too. So a cue's own
+  frame may never be drawn. The Lantern Road drew 60.
+- **A small edit repaints scenery elsewhere, with the same seed.** In The Lantern Road, starting the
+  forest at 23 and not 22 changes most of the scenery on the middle, road and verge strips. Moving
+  the bridge by one pace changes 66 of the 118 props on the near strip. Someone who has begun to
+  build the scroll can't reprint just the part that was edited.
+- **A cue can be lost without a word after an odd line break.** A lone CR, or U+2028, doesn't end a
+  line. If one comes between `# Verse one` and `cue 0:10 20 near well Well`, the cue is part of the
+  comment, and `plan` exits with 0 and no well.
+- **A refusal never mentions the pause that causes it.** With `pause 0:10 to 0:20` and cues at
+  `0:12 20` and `0:18 30`, the second "needs too much speed", even at `top-speed 20`.
+- **Two refusals can point at each other.** After a cue at `0:10 54`, one at `0:10.1 54` "runs on to
+  pace 55", and at 55 it "only reaches pace 54". No whole pace fits, but neither message says so.
+- **A `#` after a cue or a line is shown to the audience.** `line 0:20 | Home # softly` is accepted,
+  with the remark among its words. README.md shows a comment, but doesn't say that it needs its own line.
+- **The animation doesn't grow to fill the screen.** At 1920 by 1080 it's 960 pixels wide, in the top
+  left corner of a white page.
+- **A real scroll has no walker.** She's in neither sky.svg nor a strip, and README.md doesn't tell a
+  builder where she stands.
+- **A timing mark's line can run through an earlier label.** It does twice on The Lantern Road's
+  road strip, at 0:33 and 1:05. I could still read the crossed labels that I looked at.
