@@ -207,6 +207,39 @@ test "a sign with no words, a bad distance or too near a neighbor is a mistake i
   })
 }
 
+test "a cue isn't lost in the comment before it, whichever ending that has" with scenarios {
+  text = "length 1:00\r\n# Verse one\rcue 0:10 20 near well Well | I drank\u{2028}"
+    + "cue 0:20 40 middle mill Mill | I ate\u{b}line 0:25 | I slept\u{c}# Verse two\u{2029}"
+    + "cue 0:30 60 far castle Keep\n# The end\u{85}pause 0:50 to 1:00\n"
+  timetable = """
+       time  pace  speed  what
+    0:00.00   0.0    0.0  start
+    0:10.00  20.0    2.0  Well (near well)
+    0:20.00  40.0    2.0  Mill (middle mill)
+    0:25.00  50.0    2.0  line: I slept
+    0:30.00  60.0    2.0  Keep (far castle)
+    0:50.00  99.4    0.0  pause until 1:00.00
+    1:00.00  99.4    0.0  end
+    The fastest cranking is 2.1 paces a second.
+
+    """
+
+  with_tool(() => {
+    scenarios.write_file("song", text)
+    expect run_command("plan song") == CommandResult { stdout: timetable }
+  })
+}
+
+test "a message's line number counts every kind of ending, and CR LF once" with scenarios {
+  text = "length 1:00\r\n# Verse one\r# Softly\u{2028}cue 0:10 20 near windmill Mill\n"
+  with_tool(() => {
+    scenarios.write_file("song", text)
+    refusal = run_command("plan song")
+    expect refusal.exit_code == 1 and refusal.stdout == ""
+    expect refusal.stderr.starts_with("scroll: line 4: there's no picture of \"windmill\"")
+  })
+}
+
 test "each way of failing has its message and its exit code" with scenarios {
   with_tool(() => {
     expect run_command("plan impossible")
