@@ -1,3 +1,6 @@
+import random
+import ./samples { carlisle, ferry, odd_sheet }
+
 fn mistakes_in(text: Str) -> List<Text> {
   _ = read(text) catch e { return e.messages }
   []
@@ -99,6 +102,37 @@ test "a bad line is reported by its number" {
   messages = mistakes_in("length 1:00\nforest 10 to 20\n{bad.line}")
   expect messages.size == 1
   expect messages[0].starts_with("line 3: ") and messages[0].contains(bad.hint)
+}
+
+// Every picture and answer comes from the song, or else from the mistakes.
+fn reading(text: Str) -> (Song?, List<Text>) {
+  song = read(text) catch e { return (none, e.messages) }
+  (song, [])
+}
+
+// A sheet with plain spaces and LF, which has comments and blank lines, and sometimes mistakes.
+fn plain_sheet(edit rng: random.Rng) -> Text {
+  var lines = [ferry, carlisle, odd_sheet(edit rng)][rng.below(3)].lines().map(it => "{it}")
+  var extras: List<Text> = ["# Verse one", "  # Softly", "", "", " "]
+  for _ in 0..rng.below(3) { extras.push(BadLine.all[rng.below(BadLine.all.size)].line) }
+  for line in extras { lines.insert(rng.between(0, lines.size), line) }
+  lines.join("\n")
+}
+
+const endings: List<Text> = ["\n", "\r\n", "\r", "\u{b}", "\u{c}", "\u{85}", "\u{2028}", "\u{2029}"]
+
+test "a sheet reads the same with any mix of line endings, down to its line numbers" (seed: Int) {
+  var rng = random.new(seed), typed = ""
+  plain = plain_sheet(edit rng)
+  for line in plain.lines() {
+    typed.add(line)
+    ending = endings[rng.below(endings.size)]
+
+    // A bare LF after a CR would be the rest of that ending, and not one of its own.
+    typed.add(if typed.ends_with("\r") and ending == "\n" { "\r\n" } else { ending })
+  }
+
+  expect reading(typed) == reading(plain)
 }
 
 test "everything has to fit in the song" {
