@@ -24,6 +24,7 @@
 11. A sign is in the middle of the window when the crank is at its distance, and is at that same
     place on the road's strip.
 12. A sheet with no signs gives the same pictures and timetable as it did before there were signs.
+13. A sheet gives the same answers and pictures whichever line endings it's typed with.
 
 ## Other rules that a user would notice
 - The scroll starts at pace 0, and is at rest on the song's first frame and its last. A rehearsal may

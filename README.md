@@ -43,6 +43,9 @@ It exits with 1 if the sheet is refused, and with 2 for a wrong argument or trou
 | `top-speed N` | The fastest cranking, from 1 to 20 paces a second. It's 6 if left out, and a stroll is 2. |
 | `seed N` | Chooses the hills, trees and houses. |
 
+A line ends at LF, CR, U+000B, U+000C, U+0085, U+2028 or U+2029, and CR LF is one ending. The line
+numbers in messages count them all.
+
 A time is written 1:05 or 1:05.5, and goes to the nearest of 25 frames a second. A layer is `near`,
 `middle` or `far`. The pictures are `oak`, `stones`, `well`, `gallows`, `cottage`, `inn`, `mill`,
 `church`, `castle`, `lighthouse`, `bridge` and `ship`. Ten paces between landmarks is usually room

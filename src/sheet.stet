@@ -228,11 +228,21 @@ fn close_signs(signs: [Sign]) -> List<Text> {
   messages
 }
 
+table plain_char(typed: Char) -> Char {
+  '\r' or '\u{b}' or '\u{c}' or '\u{85}' or '\u{2028}' or '\u{2029}' => '\n'
+  else => typed
+}
+
+// The text with LF for each line ending, which is all that the rest of this module looks for.
+fn plain(text: Str) -> Text {
+  Text.from_chars(text.replace("\r\n", "\n").char_list().map(it => plain_char(it)))
+}
+
 pub fn read(text: Str) -> Song {
   claim if succeeds { result.is_in_order() }
 
   var draft = Draft { song: Song { length: 0 }, keywords: Set() }, messages = List<Text>()
-  for index, line in text.trim_prefix("\u{feff}").lines() {
+  for index, line in plain(text).trim_prefix("\u{feff}").lines() {
     draft.read_line(line) catch e { messages.push("line {index + 1}: {e.message}") }
   }
 
