@@ -70,6 +70,20 @@ test "a sign is over the road's scenery and behind the walker, who doesn't hide 
   expect own[3].box().bottom < box_of(shapes.filter(it => it.group == "walker")).top
 }
 
+// Nothing that's painted after a sign meets the part of its board that's in the window.
+fn expect_uncovered(shapes: [Shape], words: Str) {
+  board = sign_in(shapes, words)[2]
+  in_view = board.box().within(board.clip)
+  in_front = shapes[shapes.find_where(it => it.words == words) else panic("a sign is missing")..]
+  expect in_front[1..].filter(it => not it.box().within(in_view).is_empty()).map(it => it.group)
+    == []
+}
+
+test "a song that ends at rest by a sign doesn't end on a tree in front of it" {
+  text = "length 0:30\nseed 13\nforest 0 to 60\nsign 40 | Carlisle\npause 0:20.68 to 0:30"
+  expect_uncovered(viewer.open(show.animation(scene_of(text))).shapes(25_000), "Carlisle")
+}
+
 test "any words are dark on the pale board, and are only shrunk if they take much of it" (
   seed: Int,
 ) {
