@@ -65,6 +65,8 @@ pub type Scene {
     it.sign.paces * 10_000 <= @crank.positions[@song.length]
       and is_centered(it.piece, it.sign.paces * 10_000)
   }
+  // No prop covers its board there, in a pause, or on the song's first frame or its last.
+  claim every piece in @scenery { scenery.leaves_signs_clear(piece, @song, @crank.positions) }
 
 pub fn compose(take song: Song) -> Scene {
   proved require song.is_in_order()

@@ -1,11 +1,11 @@
 // Scatters props over a strip, and clears away any that would hide a landmark.
 import random { Rng }
 import ./ground { Ground }
-import ./layers { Layer }
-import ./marks { Mark }
+import ./layers { Layer, Ticks }
+import ./marks { Mark, in_window }
 import ./piece { Piece }
 import ./props { Prop }
-import ./song { Country }
+import ./song { Country, Sign, Song }
 import ./zones { Zone }
 
 // What a prop is put on.
@@ -105,6 +105,29 @@ fn hides_any(piece: Piece, all: [Mark]) -> Bool {
   }
 
   false
+}
+
+// With the crank at this position, the piece is in front of the sign, and its box meets the board
+// inside the window. The board is 180 pixels wide, and fills the rows from 328 to 372.
+spec fn covers_board(piece: Piece, sign: Sign, crank: Int) -> Bool {
+  middle = 480 * 10_000 + (sign.paces * 10_000 - crank) * Layer.road.gear
+  left = max(in_window(piece.layer, piece.left(), crank), middle - 90 * 10_000)
+  right = min(in_window(piece.layer, piece.right(), crank), middle + 90 * 10_000)
+  piece.layer.gear > Layer.road.gear
+    and piece.top() < 372
+    and 328 < piece.y
+    and max(left, 0) < min(right, 960 * 10_000)
+}
+
+// The piece covers no sign at that sign's distance, on the song's first frame or its last, or in a
+// pause. The crank is still from the start of a pause to its end.
+pub spec fn leaves_signs_clear(piece: Piece, song: Song, positions: [Ticks]) -> Bool {
+  every sign in song.signs {
+    not covers_board(piece, sign, sign.paces * 10_000)
+      and not covers_board(piece, sign, positions[0])
+      and not covers_board(piece, sign, positions[song.length])
+      and every pause in song.pauses { not covers_board(piece, sign, positions[pause.from]) }
+  }
 }
 
 pub fn clear_views(take pieces: List<Piece>, all: [Mark]) -> List<Piece> {

@@ -4,6 +4,7 @@ import ./playback { Playback }
 import ./samples { carlisle, random_words, scene_of }
 import ./show
 import ./strips
+import ./timing
 import ./viewer { Box, Shape, are_alike, are_equal, box_of }
 
 // A sign's four shapes come just before its words, and the last of them is the pale ground.
@@ -82,6 +83,31 @@ fn expect_uncovered(shapes: [Shape], words: Str) {
 test "a song that ends at rest by a sign doesn't end on a tree in front of it" {
   text = "length 0:30\nseed 13\nforest 0 to 60\nsign 40 | Carlisle\npause 0:20.68 to 0:30"
   expect_uncovered(viewer.open(show.animation(scene_of(text))).shapes(25_000), "Carlisle")
+}
+
+// Twelve seconds of forest, with two pauses. The cues hold the crank at the first and last signs.
+fn forest_walk(edit rng: random.Rng) -> Text {
+  (first, last) = (rng.between(4, 14), rng.between(36, 50))
+  var text = "length 0:12\ntop-speed 20\nseed {rng.below(9999)}\nforest 0 to 999\n"
+  text.add("cue 0:02 {first} far oak Oak\ncue 0:10 {last} far mill Mill\n")
+  for start in [90, 150] {
+    from = start + rng.below(20)
+    text.add("pause {timing.clock(from)} to {timing.clock(from + rng.between(1, 20))}\n")
+  }
+
+  text + "sign {first} | A\nsign {rng.between(21, 29)} | B\nsign {last} | C"
+}
+
+test "no sign is covered at its distance, in a pause, or on the first frame or the last" {
+  var rng = random.new(each(0..30))
+  landscape = scene_of(forest_walk(edit rng))
+  player = viewer.open(show.animation(landscape))
+  expect_uncovered(player.shapes(2000), "A")
+  expect_uncovered(player.shapes(10_000), "C")
+  for frame in landscape.song.pauses.flat_map(it => [it.from, it.to]) + [0, 300] {
+    shapes = player.shapes(frame * 40)
+    for words in ["A", "B", "C"] { expect_uncovered(shapes, words) }
+  }
 }
 
 test "any words are dark on the pale board, and are only shrunk if they take much of it" (
