@@ -25,6 +25,8 @@
     place on the road's strip.
 12. A sheet with no signs gives the same pictures and timetable as it did before there were signs.
 13. A sheet gives the same answers and pictures whichever line endings it's typed with.
+14. No scenery covers a sign's board in the window when the crank is at the sign's distance, during a
+    pause, or on the song's first frame or its last. Nothing else is cleared or moved for a sign.
 
 ## Other rules that a user would notice
 - The scroll starts at pace 0, and is at rest on the song's first frame and its last. A rehearsal may
@@ -44,8 +46,9 @@
 - If a landmark or a sign would cover a landmark on its cue, both are named.
 - Cover is judged by the box around each picture, so two that only nearly touch may be refused.
 - A sign may stand exactly where the scroll ends. Two signs may have the same words.
-- A sign's words stay on one row, however small that makes them. No scenery is cleared for a sign,
-  so a tree on the verge may hide it even in the middle of the window.
+- A sign's words stay on one row, however small that makes them.
+- A tree is cleared for a sign if its box would meet the board, and not just the post. None is
+  cleared for a stop that isn't a pause, or for the frame on which a rehearsal opens or ends.
 - A stretch that starts at pace 0 runs to the strip's left edge. The last stretch runs to the right
   edge if the journey ends in it.
 - A ship or a bridge on dry land gets a pond. Any other landmark on the shore gets an island.

@@ -59,6 +59,10 @@ tall enough to cover a near or middle landmark on its cue, and then the sheet is
 named. Seven paces between them is always enough, and a far landmark needs none. So to name a town
 as its church goes by, put the church on the far layer. examples/carlisle.txt has signs.
 
+Whatever would hide a sign's board is cleared from the verge: when the crank is at the sign's
+distance, during a pause, and on the song's first frame and its last. At other times the verge may
+pass in front.
+
 ## Rehearsing
 
 `rehearse SHEET FROM TO FILE` saves one passage as an animated SVG. FROM and TO are each a time or a
@@ -86,15 +90,20 @@ only tested. No proof rules out a crash.
   overlaps it.
 - Nearer hills, nearer waterlines, the track and the walker's body are all lower than its base.
 - Every sign is on the road's layer, and stands in the middle of the window when the crank is at its
-  distance. The crank always gets that far. Nothing keeps the verge from hiding a sign.
+  distance. The crank always gets that far.
+- No tree or other scenery on the verge overlaps a sign's board in the window at that distance,
+  during a pause, or on the song's first frame or its last. That the board is painted where the proof
+  takes it to be is only tested.
 - There's one strip for each layer, in order from the back, and none runs out before the song ends.
 - Whenever the crank turns, every layer moves, and a nearer one moves more than a farther one.
 
 **Proved,** of what's refused or left out:
 - A song is refused for its speed or direction only if no cranking could keep all the crank's rules,
   which are listed below.
-- A sheet is refused for cover, or scenery is cleared away, only if the box around a landmark meets
-  the box around something that isn't behind it on its cue. The pictures themselves may not touch.
+- A sheet is refused for cover only if the box around a landmark meets the box around something that
+  isn't behind it on its cue. The pictures themselves may not touch.
+- Scenery is cleared away only if its box meets a landmark's in that way, or meets a sign's board in
+  the window at one of the moments above.
 - A sheet is refused for a sign beyond the end only if the planned cranking stops short of one.
 - `paint` makes no folder and saves no picture unless the sheet was accepted.
 - `rehearse` judges the sheet before FROM and TO. It saves nothing unless all three were accepted and
@@ -107,8 +116,8 @@ only tested. No proof rules out a crash.
   on which it's the caption itself. Making captions from the cues and lines is only tested.
 - A countdown has one number on each frame, which is the seconds left, rounded up.
 - Lines, verses, signs and the count-in never change the cranking, or which cues are refused for
-  their speed or direction. That they leave the rest of the landscape alone is only tested, and so
-  is that only signs among them can get a sheet refused for cover.
+  their speed or direction. That they leave the landscape alone, but for what a sign clears, is only
+  tested, and so is that only signs among them can get a sheet refused for cover.
 - A sign's time is the first frame on which the crank has reached it. That its row in the timetable
   shows that time is only tested.
 
@@ -126,6 +135,7 @@ program would stop rather than paint a wrong scroll. That no plan ever does is o
   - A sign has its size, and is centered at its distance in the animation, a still and a rehearsal,
     and at that place on the road's strip. It's over the road's scenery and behind the walker, with
     its words above her. Signs add nothing else to a picture.
+  - Nothing is painted over a sign's board at its distance, in a pause or at either end of the song.
   - Stills match the animation, and captions come on time and can be read.
   - On every frame of a rehearsal, the window matches the performance's, and the caption, the time,
     the prompt and its count are as the sheet says. A count-in has only the title and its count.

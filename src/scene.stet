@@ -115,6 +115,6 @@ pub fn compose(take song: Song) -> Scene {
     grounds.push(land)
   }
 
-  cleared = scenery.clear_views(props, placed)
+  cleared = scenery.clear_views(scenery.clear_boards(props, song, turning.positions), placed)
   Scene { song, crank: turning, grounds, marks: placed, signposts, scenery: cleared }
 }

@@ -84,7 +84,9 @@ test "every sign that would cover a landmark is named, along with the landmarks 
   expect outcome("{cues}\nsign 99 | Z").4.map(it => it.contains("beyond the end")) == [true]
 }
 
-test "signs change neither the cranking, its refusals nor the rest of the landscape" (seed: Int) {
+test "signs change neither the cranking, its refusals nor the landscape behind the verge" (
+  seed: Int,
+) {
   var rng = random.new(seed)
   text = odd_sheet(edit rng)
   plain = outcome(text)
@@ -95,6 +97,8 @@ test "signs change neither the cranking, its refusals nor the rest of the landsc
   if signed.4.any(it => it.contains("the sign ")) {
     expect plain.4.all(it => it.contains("would be covered"))
   } else {
-    expect signed == plain
+    // A sign may clear a tree from the verge, and signs.tests says which.
+    expect (signed.0, signed.1, signed.2, signed.4) == (plain.0, plain.1, plain.2, plain.4)
+    expect signed.3 == plain.3.filter(it => it.layer is not :verge or signed.3.has(it))
   }
 }

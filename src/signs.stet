@@ -12,6 +12,11 @@ const board_height = 44
 const border = 4
 const padding = 4  // between the border and the words
 
+// Every sign stands just behind the track, so its board is always between these two rows.
+const foot = layers.track_top - 2
+pub const board_top = foot - height
+pub const board_bottom = board_top + board_height
+
 // A sign, with the piece that shows its post and its board.
 pub data Signpost { sign: Sign, piece: Piece }
 
@@ -37,8 +42,19 @@ pub fn Signpost.baseline(self) -> F64 {
 
 pub fn place(sign: Sign) -> Signpost {
   x = Layer.road.strip_x(sign.paces)
-  piece = Piece { layer: :road, figure: draw(), x, y: layers.track_top - 2, scale: 100 }
+  piece = Piece { layer: :road, figure: draw(), x, y: foot, scale: 100 }
   Signpost { sign, piece }
+}
+
+// Where a sign's board is on the road's strip.
+pub fn board_box(sign: Sign) -> piece.Box {
+  x = Layer.road.strip_x(sign.paces)
+  piece.Box {
+    left: x - board_width / 2,
+    right: x + board_width / 2,
+    top: board_top,
+    bottom: board_bottom,
+  }
 }
 
 // The signs that the scroll never reaches, with a message for each.

@@ -110,6 +110,40 @@ test "no sign is covered at its distance, in a pause, or on the first frame or t
   }
 }
 
+// Whether a piece of the verge meets a sign's board in the window. The gears are README.md's.
+fn meets(piece: Piece, paces: Int, crank: Int) -> Bool {
+  turned = F64(crank) / 10_000.0
+  middle = 480.0 + 30.0 * (F64(paces) - turned)
+  board = Box { left: middle - 90.0, right: middle + 90.0, top: 328.0, bottom: 372.0 }
+  window = Box { left: 0.0, right: 960.0, top: 0.0, bottom: 540.0 }
+  own = piece.box()
+  seen = Box {
+    left: F64(own.left) - 42.0 * turned,
+    right: F64(own.right) - 42.0 * turned,
+    top: F64(own.top),
+    bottom: F64(own.bottom),
+  }
+
+  piece.layer is :verge and not seen.within(board).within(window).is_empty()
+}
+
+test "signs clear just what would meet a board in the window at those moments, and move nothing" (
+  seed: Int,
+) {
+  var rng = random.new(seed)
+  text = forest_walk(edit rng)
+  signed = scene_of(text)
+  frames = signed.song.pauses.map(it => Int(it.to)) + [0, 300]
+  expected = scene_of(text.replace("sign ", "# ")).scenery.filter(piece => {
+    not signed.song.signs.any(sign => {
+      meets(piece, sign.paces, sign.paces * 10_000)
+        or frames.any(frame => meets(piece, sign.paces, signed.crank.positions[frame]))
+    })
+  })
+
+  expect signed.scenery == expected
+}
+
 test "any words are dark on the pale board, and are only shrunk if they take much of it" (
   seed: Int,
 ) {
