@@ -146,6 +146,50 @@ test "a sign where the scroll rests or ends is listed as the scroll gets there" 
   })
 }
 
+test "a sign on two rows has one row in the timetable" with scenarios {
+  text = """
+    length 0:30
+    seed 13
+    forest 0 to 60
+    sign 0 | Newcastle upon Tyne 58 miles
+    sign 20 | Newcastle-upon-Tyne, 58 miles by the old road
+    sign 40 | Carlisle
+    pause 0:20.68 to 0:30
+    """
+
+  timetable = """
+       time  pace  speed  what
+    0:00.00   0.0    0.0  start
+    0:00.00   0.0    0.0  sign: Newcastle upon Tyne 58 miles
+    0:10.32  20.0    2.0  sign: Newcastle-upon-Tyne, 58 miles by the old road
+    0:20.44  40.0    0.7  sign: Carlisle
+    0:20.68  40.1    0.0  pause until 0:30.00
+    0:30.00  40.1    0.0  end
+    The fastest cranking is 2.0 paces a second.
+
+    """
+
+  with_tool(() => {
+    scenarios.write_file("song", text)
+    expect run_command("plan song") == CommandResult { stdout: timetable }
+  })
+}
+
+test "a sign that's too long to be read is refused by its words, and nothing is saved"
+    with scenarios {
+  words = "Carlisle by the old road over Shap Fell, which is closed to carts and cattle "
+    + "from Michaelmas until Lady Day"
+  with_tool(() => {
+    scenarios.write_file("song", "length 1:00\nsign 30 | {words}\n")
+    expect run_command("paint song out") == CommandResult {
+      exit_code: 1,
+      stderr: "scroll: line 2: the sign \"{words}\" (pace 30) is too long to be read on its board\n",
+    }
+
+    expect read_file("out/sky.svg") is none
+  })
+}
+
 test "a sign beyond the scroll's end is refused by its words, and nothing is saved" with scenarios {
   command = each("plan song", "paint song .", "still song 0:01", "rehearse song 0:00 0:01 sky.svg")
   with_tool(() => {

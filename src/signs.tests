@@ -144,6 +144,19 @@ test "signs clear just what would meet a board in the window at those moments, a
   expect signed.scenery == expected
 }
 
+// The board, its pale ground and each row of words, for a sheet's only sign.
+fn lettered(words: Str) -> List<Shape> {
+  shapes = viewer.open(show.still(scene_of("length 0:01\nsign 0 | {words}"), 0)).shapes()
+  road = shapes.filter(it => it.group == "road")
+  road[road.size - viewer.words_in(road).size - 2..]
+}
+
+test "a long sign is set on two rows, in letters of at least 14 pixels" {
+  rows = lettered("Newcastle upon Tyne 58 miles")[2..]
+  expect rows.all(it => it.font_size >= 14.0)
+  expect viewer.words_in(rows) == ["Newcastle upon", "Tyne 58 miles"]
+}
+
 test "any words are dark on the pale board, and are only shrunk if they take much of it" (
   seed: Int,
 ) {
