@@ -2,6 +2,7 @@
 import random
 import ./playback { Playback }
 import ./samples { carlisle, random_words, scene_of }
+import ./sheet
 import ./show
 import ./strips
 import ./timing
@@ -157,20 +158,50 @@ test "a long sign is set on two rows, in letters of at least 14 pixels" {
   expect viewer.words_in(rows) == ["Newcastle upon", "Tyne 58 miles"]
 }
 
-test "any words are dark on the pale board, and are only shrunk if they take much of it" (
+// The largest letters that one row allows, and that any two do, by trying each space in turn. The
+// numbers are README.md's.
+fn largest_sizes(words: Str) -> (F64, F64) {
+  parts = words.words().list()
+  var on_two = 0.0
+  for at in 1..parts.size {
+    sizes = [parts[..at], parts[at..]].map(row => lettering.size_to_fit(row.join(" "), 164.0, 15.0))
+    on_two = max(on_two, min(sizes[0], sizes[1]))
+  }
+
+  (lettering.size_to_fit(words, 164.0, 24.0), on_two)
+}
+
+test "any words are dark on the pale board and as large as it allows, or else are refused" (
   seed: Int,
 ) {
   var rng = random.new(seed)
-  words = random_words(edit rng, [2, 24][rng.below(2)])
-  shapes = viewer.open(show.still(scene_of("length 0:01\nsign 0 | {words}"), 0)).shapes()
-  [_, _, board, ground, text] = sign_in(shapes, words) else panic("a sign has five shapes")
-  expect board.box() == Box { left: 390.0, right: 570.0, top: 328.0, bottom: 372.0 }
+  words = random_words(edit rng, [2, 8, 24][rng.below(3)])
+  (on_one, on_two) = largest_sizes(words)
+  if max(on_one, on_two) < 10.0 {
+    expect lettered(words) fails sheet.Mistakes { .. }
+    return
+  }
 
-  box = text.words_box()
-  expect box.within(ground.box()) == box and not text.is_flipped()
-  expect text.font_size == 24.0 or box.right - box.left > 80.0
-  expect viewer.have_contrast(text.fill, ground.fill)
-  expect viewer.channels(text.fill).sum() < viewer.channels(ground.fill).sum()
+  shapes = lettered(words)
+  (board, ground, rows) = (shapes[0], shapes[1], shapes[2..])
+  expect board.box() == Box { left: 390.0, right: 570.0, top: 328.0, bottom: 372.0 }
+  expect rows.size == if on_two > on_one { 2 } else { 1 }
+  expect viewer.words_in(rows).join(" ") == words
+  for row in rows {
+    box = row.words_box()
+    expect row.font_size == max(on_one, on_two)
+    expect box.within(ground.box()) == box and not row.is_flipped()
+    expect are_equal(box.left + box.right, 960.0)
+    expect viewer.have_contrast(row.fill, ground.fill)
+    expect viewer.channels(row.fill).sum() < viewer.channels(ground.fill).sum()
+  }
+
+  boxes = rows.map(it => it.words_box())
+  if boxes[..] is [upper, lower] { expect upper.bottom <= lower.top }
+
+  // They're only shrunk if they take much of the board.
+  expect rows[0].font_size == (if rows.size == 1 { 24.0 } else { 15.0 })
+    or boxes.any(it => it.right - it.left > 80.0)
 }
 
 // Takes the signs out of a document. Each is a group that ends with its words.
