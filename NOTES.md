@@ -27,6 +27,7 @@
 13. A sheet gives the same answers and pictures whichever line endings it's typed with.
 14. No scenery covers a sign's board in the window when the crank is at the sign's distance, during a
     pause, or on the song's first frame or its last. Nothing else is cleared or moved for a sign.
+15. A sign's words fit its board at 10 pixels or more, or else the sheet is refused.
 
 ## Other rules that a user would notice
 - The scroll starts at pace 0, and is at rest on the song's first frame and its last. A rehearsal may
@@ -46,7 +47,10 @@
 - If a landmark or a sign would cover a landmark on its cue, both are named.
 - Cover is judged by the box around each picture, so two that only nearly touch may be refused.
 - A sign may stand exactly where the scroll ends. Two signs may have the same words.
-- A sign's words stay on one row, however small that makes them.
+- A sign on two rows is broken at the space that leaves its wider row narrowest, and never at a
+  hyphen. So words with no space, as in Japanese, stay on one row.
+- A sign's size comes from a generous guess at each letter's width, since the viewer chooses the font.
+  So one with many narrow letters may be refused as too long though it would have fitted.
 - A tree is cleared for a sign if its box would meet the board, and not just the post. None is
   cleared for a stop that isn't a pause, or for the frame on which a rehearsal opens or ends.
 - A stretch that starts at pace 0 runs to the strip's left edge. The last stretch runs to the right

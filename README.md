@@ -59,6 +59,11 @@ tall enough to cover a near or middle landmark on its cue, and then the sheet is
 named. Seven paces between them is always enough, and a far landmark needs none. So to name a town
 as its church goes by, put the church on the far layer. examples/carlisle.txt has signs.
 
+A sign's words have 164 pixels across its board. They're set at up to 24 pixels on one row, or at up
+to 15 on two, broken at a space, if that makes them larger. A sign that would be under 10 pixels is
+refused as too long. Roughly 50 letters fit, counting the spaces. A row holds 27 small letters, 16
+capitals or 13 Japanese characters, and a word is never split.
+
 Whatever would hide a sign's board is cleared from the verge: when the crank is at the sign's
 distance, during a pause, and on the song's first frame and its last. At other times the verge may
 pass in front.
@@ -136,6 +141,8 @@ program would stop rather than paint a wrong scroll. That no plan ever does is o
     and at that place on the road's strip. It's over the road's scenery and behind the walker, with
     its words above her. Signs add nothing else to a picture.
   - Nothing is painted over a sign's board at its distance, in a pause or at either end of the song.
+  - A sign's words are as large as one or two centered rows allow, and at least 10 pixels, or else
+    the sheet is refused.
   - Stills match the animation, and captions come on time and can be read.
   - On every frame of a rehearsal, the window matches the performance's, and the caption, the time,
     the prompt and its count are as the sheet says. A count-in has only the title and its count.

@@ -13,14 +13,28 @@ fn letter_width(letter: Str) -> Int {
   }
 }
 
-pub fn width(words: Str, font_size: F64) -> F64 {
-  font_size * F64(unicode.graphemes(words).map(it => letter_width(it)).sum()) / 100.0
-}
+fn hundredths(words: Str) -> Int { unicode.graphemes(words).map(it => letter_width(it)).sum() }
+
+pub fn width(words: Str, font_size: F64) -> F64 { font_size * F64(hundredths(words)) / 100.0 }
 
 // The font size, up to `largest`, at which the words fit in `room` pixels.
 pub fn size_to_fit(words: Str, room: F64, largest: F64) -> F64 {
   if width(words, largest) <= room { return largest }
   (10.0 * room / width(words, 1.0)).floor() / 10.0
+}
+
+// Breaks the words at the space that leaves the wider row narrowest. One word can't be broken.
+pub fn halves(words: Str) -> List<Text>? {
+  parts = words.words().list()
+  var ends = List<Int>(), total = 0
+  for part in parts {
+    total += hundredths(part) + letter_width(" ")
+    ends.push(total)
+  }
+
+  _ = ends.pop()
+  at = 1 + try ends.find_min_by(end => max(end, total - end))
+  [parts[..at].join(" "), parts[at..].join(" ")]
 }
 
 // Breaks the words into rows of at most `room` pixels, at a space wherever the row has one.

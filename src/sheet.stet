@@ -1,5 +1,6 @@
 // Reads a cue sheet. README.md describes the format.
 import ./layers { Layer, Paces }
+import ./signs
 import ./song {
   CountIn, Country, Landmark, Line, Pause, Sight, Sign, Song, Stretch, TopSpeed, Verse,
 }
@@ -142,6 +143,14 @@ fn Draft.add_stretch(edit self, stretch: Stretch) {
   @song.stretches.push(stretch)
 }
 
+// A sign that's too long is kept all the same, so that one too near it is reported as well.
+fn Draft.add_sign(edit self, sign: Sign) {
+  @song.signs.push(sign)
+  if not signs.is_legible(sign) {
+    fail mistake("{sign.label()} is too long to be read on its board")
+  }
+}
+
 fn Draft.read_line(edit self, line: Str) {
   keyword = line.words().first() else return
   if keyword.starts_with("#") { return }
@@ -160,7 +169,7 @@ fn Draft.read_line(edit self, line: Str) {
     "cue" => @song.landmarks.push(read_landmark(rest))
     "line" => @song.lines.push(read_sung_line(rest))
     "verse" => @song.verses.push(read_verse(rest))
-    "sign" => @song.signs.push(read_sign(rest))
+    "sign" => @add_sign(read_sign(rest))
     "pause" => @song.pauses.push(read_pause(rest))
     else => {
       country = Country.from_name(keyword) else fail mistake(

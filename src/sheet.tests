@@ -175,6 +175,21 @@ test "signs are at least seven paces apart, in whatever order they're listed" {
   ]
 }
 
+test "a sign holds the letters that README.md says, and one more is too long" {
+  (letter, most) = each(("a", 27), ("A", 16), ("山", 13))
+  row = letter.repeat(most)
+  expect mistakes_in("length 1:00\nsign 0 | {row}\nsign 9 | {row} {row}").is_empty()
+
+  words = each("{row}{letter}", "{row} {row}{letter}", "{row} {letter} {row}")
+  expect mistakes_in("length 1:00\nsign 9 | {words}")
+    == ["line 2: the sign \"{words}\" (pace 9) is too long to be read on its board"]
+}
+
+test "a sign of exactly 10 pixels is accepted, and one that's too long may also be too near" {
+  expect mistakes_in("length 1:00\nsign 0 | AA{"a".repeat(24)}").is_empty()
+  expect mistakes_in("length 1:00\nsign 0 | {"a".repeat(28)}\nsign 6 | B").size == 2
+}
+
 test "a damaged sheet is read or refused, with no panic" (position: u16, patch: Text) {
   text =
     "length 1:00.5\nseed 4\ntop-speed 7\ntown 1 to 9\npause 0:01 to 0:02\ncue 0:09 5 far oak A | B"

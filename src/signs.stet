@@ -17,6 +17,13 @@ const foot = layers.track_top - 2
 pub const board_top = foot - height
 pub const board_bottom = board_top + board_height
 
+// Font sizes.
+const largest_on_one_row = 24.0
+const largest_on_two_rows = 15.0  // Any larger, and their tops and tails would reach the border.
+const smallest_legible = 10.0
+
+const row_spacing = 1.15  // times the font's size
+
 // A sign, with the piece that shows its post and its board.
 pub data Signpost { sign: Sign, piece: Piece }
 
@@ -30,14 +37,32 @@ fn draw() -> Figure {
   it
 }
 
-// Long words are set smaller, so that they fit on the board.
-pub fn Signpost.font_size(self) -> F64 {
-  lettering.size_to_fit(@sign.words, F64(board_width - 2 * (border + padding)), 24.0)
+// How a sign's words are set on its board.
+pub data Inscription { rows: List<Text>, font_size: F64 }
+
+fn fit(take rows: List<Text>, largest: F64) -> Inscription {
+  room = F64(board_width - 2 * (border + padding))
+  var font_size = largest
+  for row in rows {
+    font_size = min(font_size, lettering.size_to_fit(row, room, largest))
+  }
+
+  Inscription { rows, font_size }
 }
 
-// The y on which the words stand, which puts them halfway up the board.
-pub fn Signpost.baseline(self) -> F64 {
-  F64(@piece.y - height + board_height / 2) + @font_size() / 3.0
+// The words take two rows wherever that makes their letters larger.
+pub fn inscription(sign: Sign) -> Inscription {
+  on_one = fit([sign.words], largest_on_one_row)
+  on_two = fit(lettering.halves(sign.words) else return on_one, largest_on_two_rows)
+  if on_two.font_size > on_one.font_size { on_two } else { on_one }
+}
+
+pub fn is_legible(sign: Sign) -> Bool { inscription(sign).font_size >= smallest_legible }
+
+// The y on which a row stands, so that the rows together are halfway up the board.
+pub fn Inscription.baseline(self, row: Int) -> F64 {
+  below_middle = (F64(row) - F64(@rows.size - 1) / 2.0) * row_spacing * @font_size
+  F64(board_top + board_height / 2) + @font_size / 3.0 + below_middle
 }
 
 pub fn place(sign: Sign) -> Signpost {

@@ -53,7 +53,15 @@ fn piece(it: Piece, tint: Tint) -> Html {
 }
 
 fn signpost(it: Signpost, tint: Tint) -> Html {
-  words: Html = "<text x='{it.piece.x}' y='{it.baseline().to_fixed(1)}' font-size='{it.font_size().to_fixed(1)}'>{it.sign.words}</text>"
+  inscription = signs.inscription(it.sign)
+  var words = List<Html>()
+  for index, row in inscription.rows {
+    y = inscription.baseline(index).to_fixed(1)
+    words.push(
+      "<text x='{it.piece.x}' y='{y}' font-size='{inscription.font_size.to_fixed(1)}'>{row}</text>"
+    )
+  }
+
   "<g class='sign' fill='{tint.color(:ink)}' text-anchor='middle'>{piece(it.piece, tint)}{words}</g>\n"
 }
 

@@ -95,11 +95,14 @@ function checkSigns(scroll) {
   for (const sign of signs) {
     const name = sign.querySelector("text").textContent;
     const box = sign.getBoundingClientRect();
-    const words = sign.querySelector("text").getBoundingClientRect();
     const ground = sign.querySelector("path:last-child").getBoundingClientRect();
     check(Math.round(box.width) === 180 && Math.round(box.height) === 150, `${name} is the wrong size`);
-    check(ground.left < words.left && words.right < ground.right, `${name} is too wide for its board`);
-    check(ground.top < words.top && words.bottom < ground.bottom, `${name} is too tall for its board`);
+    for (const row of sign.querySelectorAll("text")) {
+      const words = row.getBoundingClientRect();
+      check(ground.left < words.left && words.right < ground.right, `${name} is too wide for its board`);
+      check(ground.top < words.top && words.bottom < ground.bottom, `${name} is too tall for its board`);
+    }
+
     const isCentered = Math.abs((box.left + box.right) / 2 - 480) < 0.01;
     check(isCentered === (name === "Naworth"), `${name} is in the wrong place`);
   }
