@@ -312,6 +312,19 @@ test "a landmark that another would cover is named" with scenarios {
   })
 }
 
+test "when two landmarks would cover a third, the first refusal names both" with scenarios {
+  cues = "cue 0:18 26 near church Church\ncue 0:20 30 far castle Keep\ncue 0:22 34 near mill Mill"
+  keep = "scroll: \"Keep\" (0:20.00, pace 30) would be covered by"
+  with_tool(() => {
+    scenarios.write_file("song", "length 1:00\n{cues}\n")
+    expect run_command("plan song") == CommandResult {
+      exit_code: 1,
+      stderr: "{keep} \"Church\" (0:18.00, pace 26): move them further apart\n"
+        + "{keep} \"Mill\" (0:22.00, pace 34): move them further apart\n",
+    }
+  })
+}
+
 test "a sign that would cover a landmark on its cue is refused, and both are named" with scenarios {
   with_tool(() => {
     scenarios.write_file("song", "length 0:20\ncue 0:10 20 middle inn The Crown\nsign 22 | Ale")
