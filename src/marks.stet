@@ -110,6 +110,25 @@ pub spec fn are_clear_of_signs(marks: [Mark], signposts: [Signpost]) -> Bool {
 pub fn check_views(marks: [Mark], signposts: [Signpost]) {
   claim succeeds == (are_all_in_view(marks) and are_clear_of_signs(marks, signposts))
 
+  // A refusal names every landmark and every sign that would cover a landmark on its cue.
+  claim if fails Crowded(refusal) {
+    every i in 0..marks.size {
+      every j in 0..marks.size {
+        i == j
+          or marks[i].is_clear_of(marks[j].piece)
+          or refusal.messages.has(marks[i].covered_by(marks[j].landmark.label()))
+      }
+    }
+  }
+
+  claim if fails Crowded(refusal) {
+    every mark in marks {
+      every post in signposts {
+        mark.is_clear_of(post.piece) or refusal.messages.has(mark.covered_by(post.sign.label()))
+      }
+    }
+  }
+
   var messages = List<Text>()
   for index, mark in marks {
     invariant if messages.is_empty() {
