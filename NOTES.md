@@ -1,10 +1,7 @@
 # Notes
 
 ## Open questions about the spec
-- **What should happen when a sign would cover a landmark on its cue?** The ticket doesn't say. A
-  sign 150 pixels tall stands in front of a near or middle landmark that's up to six paces away,
-  and rule 2 forbids that. So such a sheet is refused, and both are named. The sign isn't moved,
-  shrunk or left out. A far landmark is always above it, so those two may share a distance.
+None.
 
 ## Rules that must always hold
 1. Each landmark is in the middle of the window on the very frame of its cue.
@@ -28,6 +25,7 @@
 14. No scenery covers a sign's board in the window when the crank is at the sign's distance, during a
     pause, or on the song's first frame or its last. Nothing else is cleared or moved for a sign.
 15. A sign's words fit its board at 10 pixels or more, or else the sheet is refused.
+16. A refusal for cover names everything that would cover a landmark on its cue.
 
 ## Other rules that a user would notice
 - The scroll starts at pace 0, and is at rest on the song's first frame and its last. A rehearsal may
@@ -44,7 +42,8 @@
   Of two on one frame, the one with fewer paces is judged first.
 - Mistakes in the sheet are reported first, then the cranking, then signs beyond the scroll's end,
   and then landmarks that are covered.
-- If a landmark or a sign would cover a landmark on its cue, both are named.
+- A refusal for cover has a message for each pair, which names both. A sign that would cover a
+  landmark is refused, and isn't moved, shrunk or left out.
 - Cover is judged by the box around each picture, so two that only nearly touch may be refused.
 - A sign may stand exactly where the scroll ends. Two signs may have the same words.
 - A sign on two rows is broken at the space that leaves its wider row narrowest, and never at a

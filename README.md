@@ -52,7 +52,7 @@ A time is written 1:05 or 1:05.5, and goes to the nearest of 25 frames a second.
 enough.
 
 A cue is refused, by name, if it needs backward travel or too much speed, or if another landmark
-or a sign would cover it.
+or a sign would cover it. The refusal names everything that would.
 
 Signs have to be at least seven paces apart, and no further along than the scroll goes. A sign is
 tall enough to cover a near or middle landmark on its cue, and then the sheet is refused and both are
@@ -107,6 +107,8 @@ only tested. No proof rules out a crash.
   which are listed below.
 - A sheet is refused for cover only if the box around a landmark meets the box around something that
   isn't behind it on its cue. The pictures themselves may not touch.
+- That refusal has a message for every landmark or sign that would cover a landmark on its cue.
+  That the message gives both their names is only tested.
 - Scenery is cleared away only if its box meets a landmark's in that way, or meets a sign's board in
   the window at one of the moments above.
 - A sheet is refused for a sign beyond the end only if the planned cranking stops short of one.
@@ -152,8 +154,8 @@ program would stop rather than paint a wrong scroll. That no plan ever does is o
     measured with the widths of Times, so a much wider font may not fit.
 - That a real browser agrees. test/browser.sh plays the examples and a rehearsal in Chromium, and is
   skipped if that isn't installed. No other browser has been tried.
-- Which cues a refusal names. For speed and direction, that's compared with an exhaustive search on
-  small journeys. If several landmarks would cover one, its message names only the first of them.
+- Which cues a refusal for speed or direction names. That's compared with an exhaustive search on
+  small journeys.
 - That the crank keeps a steady pace where it can. The limits alone would let it stop and start.
 - That each landmark has the picture that its cue names, balanced about its base and inside the
   window, that ships are in water and the rest on land, and that forests, towns and shores are where

@@ -70,26 +70,8 @@ pub fn Mark.is_hidden_by(self, other: Piece) -> Bool {
     and own.top < box.bottom
 }
 
-// The landmarks that another landmark or a sign would hide, with a message for each.
+// The landmarks that another landmark or a sign would hide, with a message for each such pair.
 pub data Crowded { messages: List<Text> }
-
-fn find_blocker(marks: [Mark], index: Int) -> Int? {
-  claim if result is none {
-    every other in 0..marks.size {
-      other == index or marks[index].is_clear_of(marks[other].piece)
-    }
-  }
-
-  claim if result is some(other) {
-    0 <= other < marks.size and other != index and not marks[index].is_clear_of(marks[other].piece)
-  }
-
-  for other, candidate in marks {
-    if other != index and marks[index].is_hidden_by(candidate.piece) { return other }
-  }
-
-  none
-}
 
 pub spec fn are_all_in_view(marks: [Mark]) -> Bool {
   every i in 0..marks.size {
@@ -107,43 +89,61 @@ pub spec fn are_clear_of_signs(marks: [Mark], signposts: [Signpost]) -> Bool {
   }
 }
 
-pub fn check_views(marks: [Mark], signposts: [Signpost]) {
-  claim succeeds == (are_all_in_view(marks) and are_clear_of_signs(marks, signposts))
+// There's a message for every landmark and every sign that would cover this one on its cue.
+spec fn names_all_cover(
+  messages: [Text],
+  marks: [Mark],
+  index: Int,
+  signposts: [Signpost],
+) -> Bool {
+  0 <= index < marks.size
+    and every at in 0..marks.size {
+      at == index
+        or marks[index].is_clear_of(marks[at].piece)
+        or messages.has(marks[index].covered_by(marks[at].landmark.label()))
+    }
+    and every post in signposts {
+      marks[index].is_clear_of(post.piece)
+        or messages.has(marks[index].covered_by(post.sign.label()))
+    }
+}
 
-  // A refusal names every landmark and every sign that would cover a landmark on its cue.
-  claim if fails Crowded(refusal) {
-    every i in 0..marks.size {
-      every j in 0..marks.size {
-        i == j
-          or marks[i].is_clear_of(marks[j].piece)
-          or refusal.messages.has(marks[i].covered_by(marks[j].landmark.label()))
-      }
+fn find_cover(marks: [Mark], index: Int, signposts: [Signpost]) -> List<Text> {
+  claim names_all_cover(result, marks, index, signposts)
+  claim result.is_empty()
+    == (every at in 0..marks.size { at == index or marks[index].is_clear_of(marks[at].piece) }
+      and every post in signposts { marks[index].is_clear_of(post.piece) })
+
+  mark = marks[index]
+  var messages = List<Text>()
+  for at, other in marks {
+    if at != index and mark.is_hidden_by(other.piece) {
+      messages.push(mark.covered_by(other.landmark.label()))
     }
   }
 
+  for post in signposts {
+    if mark.is_hidden_by(post.piece) { messages.push(mark.covered_by(post.sign.label())) }
+  }
+
+  messages
+}
+
+pub fn check_views(marks: [Mark], signposts: [Signpost]) {
+  claim succeeds == (are_all_in_view(marks) and are_clear_of_signs(marks, signposts))
   claim if fails Crowded(refusal) {
-    every mark in marks {
-      every post in signposts {
-        mark.is_clear_of(post.piece) or refusal.messages.has(mark.covered_by(post.sign.label()))
-      }
-    }
+    every i in 0..marks.size { names_all_cover(refusal.messages, marks, i, signposts) }
   }
 
   var messages = List<Text>()
-  for index, mark in marks {
+  for index in 0..marks.size {
     invariant if messages.is_empty() {
       every i in 0..index {
         every j in 0..marks.size { i == j or marks[i].is_clear_of(marks[j].piece) }
       }
     }
 
-    if find_blocker(marks, index) is some(other) {
-      messages.push(mark.covered_by(marks[other].landmark.label()))
-    }
-
-    for post in signposts {
-      if mark.is_hidden_by(post.piece) { messages.push(mark.covered_by(post.sign.label())) }
-    }
+    messages.append(find_cover(marks, index, signposts))
   }
 
   if not messages.is_empty() { fail Crowded { messages } }
