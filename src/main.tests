@@ -238,6 +238,7 @@ test "a sign with no words, a bad distance or too near a neighbor is a mistake i
     with scenarios {
   (lines, message) = each(
     ("sign 30 |", "line 2: the sign at pace 30 needs words after a |"),
+    ("sign 30 | \u{a0}", "line 2: the sign at pace 30 needs words after a |"),
     ("sign 0:30 | Kendal", "line 2: \"0:30\" isn't a whole number of paces, up to 1000000"),
     (
       "sign 36 | Penrith\nsign 10 | Shap\nsign 30 | Kendal",
@@ -281,6 +282,43 @@ test "a message's line number counts every kind of ending, and CR LF once" with 
     refusal = run_command("plan song")
     expect refusal.exit_code == 1 and refusal.stdout == ""
     expect refusal.stderr.starts_with("scroll: line 4: there's no picture of \"windmill\"")
+  })
+}
+
+test "the timetable has a plain space for each tab or Unicode space" with scenarios {
+  text = "length\u{a0}1:00\n\u{3000}\nline 0:20 | And\tso to bed\n"
+    + "sign\u{3000}30 | Carlisle\t2\u{a0}miles\u{a0}\n"
+  timetable = """
+       time   pace  speed  what
+    0:00.00    0.0    0.0  start
+    0:15.32   30.0    2.0  sign: Carlisle 2 miles
+    0:20.00   39.4    2.0  line: And so to bed
+    1:00.00  118.7    0.0  end
+    The fastest cranking is 2.0 paces a second.
+
+    """
+
+  with_tool(() => {
+    scenarios.write_file("song", text)
+    expect run_command("plan song") == CommandResult { stdout: timetable }
+  })
+}
+
+test "a caption has a plain space for a tab, and a cue whose line is blank has its name"
+    with scenarios {
+  text = "length 1:00\ncue 0:10 20 near well The well |\u{a0}\nline 0:20 | And\tso to bed\n"
+    + "cue 0:30 60 middle mill The mill | The sails\twent round\n"
+  with_tool(() => {
+    scenarios.write_file("song", text)
+    expect run_command("rehearse song 0:00 1:00 all.svg") == CommandResult {
+      stdout: """
+        Count-in 0:04.00, then 0:00.00 to 1:00.00.
+        0:10.00  0:14.00  The well
+        0:20.00  0:24.00  And so to bed
+        0:30.00  0:34.00  The sails went round
+
+        """,
+    }
   })
 }
 
