@@ -123,8 +123,8 @@ const endings: List<Text> = ["\n", "\r\n", "\r", "\u{b}", "\u{c}", "\u{85}", "\u
 
 test "a sheet reads the same with any mix of line endings, down to its line numbers" (seed: Int) {
   var rng = random.new(seed), typed = ""
-  plain = plain_sheet(edit rng)
-  for line in plain.lines() {
+  sheet = plain_sheet(edit rng)
+  for line in sheet.lines() {
     typed.add(line)
     ending = endings[rng.below(endings.size)]
 
@@ -132,7 +132,31 @@ test "a sheet reads the same with any mix of line endings, down to its line numb
     typed.add(if typed.ends_with("\r") and ending == "\n" { "\r\n" } else { ending })
   }
 
-  expect reading(typed) == reading(plain)
+  expect reading(typed) == reading(sheet)
+}
+
+// The tab, and all of Unicode's space separators.
+const spaces = "\t \u{a0}\u{1680}\u{2000}\u{2001}\u{2002}\u{2003}\u{2004}\u{2005}\u{2006}\u{2007}"
+  + "\u{2008}\u{2009}\u{200a}\u{202f}\u{205f}\u{3000}"
+
+test "a sheet reads the same with any mix of spaces, wherever they are" (seed: Int) {
+  var rng = random.new(seed), typed = ""
+  sheet = plain_sheet(edit rng).replace("\n", ["\n", " \n "][rng.below(2)])
+  choices = spaces.char_list()
+  for it in sheet.chars {
+    typed.push_char(if it == ' ' { choices[rng.below(choices.size)] } else { it })
+  }
+
+  expect reading(typed) == reading(sheet)
+}
+
+test "each space reads as one, and every other character but a line ending is kept" {
+  for code in 0..=0xffff {
+    letter = Char.of(u32(code)) else continue
+    if endings.has("{letter}") { continue }
+    expected = if spaces.contains("{letter}") { "a  b" } else { "a{letter}{letter}b" }
+    expect read("length 0:01\ntitle a{letter}{letter}b").title == expected
+  }
 }
 
 test "everything has to fit in the song" {
