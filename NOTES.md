@@ -20,8 +20,9 @@ None.
 10. Signs never change the cranking.
 11. A sign is in the middle of the window when the crank is at its distance, and is at that same
     place on the road's strip.
-12. A sheet with no signs gives the same pictures and timetable as it did before there were signs.
-13. A sheet gives the same answers and pictures whichever line endings it's typed with.
+12. A sheet with no signs, typed with plain spaces and LF or CR LF, gives the same pictures and
+    timetable as it did before there were signs.
+13. A sheet gives the same answers and pictures whichever line endings and spaces it's typed with.
 14. No scenery covers a sign's board in the window when the crank is at the sign's distance, during a
     pause, or on the song's first frame or its last. Nothing else is cleared or moved for a sign.
 15. A sign's words fit its board at 10 pixels or more, or else the sheet is refused.
@@ -67,7 +68,9 @@ None.
   due in the passage, so it's neither prompted nor listed.
 - The prompter's time is rounded down, and its count is rounded up. Its words are never set smaller:
   long ones wrap, and the prompter is as tall as the passage's longest needs.
-- Capitals count in a verse's name. One that starts with a dash needs `--` before FROM.
+- Capitals count in a verse's name. One that starts with a dash needs `--` before FROM. In FROM and
+  TO, as in the sheet, a tab or a Unicode space reads as a plain one.
+- A character with no width, such as U+200B, isn't a space, and is kept as it's typed.
 - `rehearse` judges the whole sheet before its other arguments. It replaces FILE, makes no folder,
   and lists the captions only once FILE is saved.
 - On one frame, the timetable's order is start, verse, cues, lines, signs, pauses, end. If there's a

@@ -44,7 +44,8 @@ It exits with 1 if the sheet is refused, and with 2 for a wrong argument or trou
 | `seed N` | Chooses the hills, trees and houses. |
 
 A line ends at LF, CR, U+000B, U+000C, U+0085, U+2028 or U+2029, and CR LF is one ending. The line
-numbers in messages count them all.
+numbers in messages count them all. Each tab or Unicode space, such as U+00A0 or U+3000, reads as one
+plain space.
 
 A time is written 1:05 or 1:05.5, and goes to the nearest of 25 frames a second. A layer is `near`,
 `middle` or `far`. The pictures are `oak`, `stones`, `well`, `gallows`, `cottage`, `inn`, `mill`,
@@ -164,3 +165,4 @@ program would stop rather than paint a wrong scroll. That no plan ever does is o
   tried on one song, against digests from the older program.
 - Reading the sheet, the gap between signs, where a verse ends, the messages, what's printed, and
   that a seed always paints the same landscape.
+- That a sheet reads the same whichever line endings and spaces it's typed with.

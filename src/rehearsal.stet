@@ -1,5 +1,6 @@
 // Finds the passage that the singer asks to rehearse.
 import ./playback { Playback }
+import ./sheet
 import ./song { Song }
 import ./timing { Frame }
 
@@ -21,7 +22,9 @@ fn find_span(song: Song, name: Str) -> Span {
     return Span { first: frame, last: frame }
   }
 
-  verse = song.verses.first_where(it => it.name == name) else fail NoPassage {
+  // A name that's pasted from the sheet has its spaces as they were typed there.
+  wanted = sheet.plain(name)
+  verse = song.verses.first_where(it => it.name == wanted) else fail NoPassage {
     message: "\"{name}\" isn't one of the sheet's verses, or a time like 1:05",
   }
 

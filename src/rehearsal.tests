@@ -29,6 +29,12 @@ test "each end is a verse's exact name, or a time in the song" {
   expect frames("0:00", wrong) fails NoPassage { .. }
 }
 
+test "a verse is found whichever space its name has, in the sheet or as an end" {
+  song = sheet.read("length 0:02\nverse 0:01 Last{each(" ", "\u{a0}")}verse")
+  name = "Last{each(" ", "\u{a0}", "\t")}verse"
+  expect passage(song, name, name) == Playback { count_in: 4, from: 25, to: 50 }
+}
+
 test "a rehearsal counts in as the sheet does, or else for four seconds" {
   (given, used) = each((0, 4), (1, 1), (30, 30))
   expect passage(sheet.read("length 0:01\ncount-in {given}"), "0:00", "0:01").count_in == used

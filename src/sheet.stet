@@ -237,13 +237,14 @@ fn close_signs(signs: [Sign]) -> List<Text> {
   messages
 }
 
-table plain_char(typed: Char) -> Char {
-  '\r' or '\u{b}' or '\u{c}' or '\u{85}' or '\u{2028}' or '\u{2029}' => '\n'
-  else => typed
+fn plain_char(typed: Char) -> Char {
+  if typed is '\n' | '\r' | '\u{b}' | '\u{c}' | '\u{85}' | '\u{2028}' | '\u{2029}' { return '\n' }
+  if typed.is_space() { ' ' } else { typed }
 }
 
-// The text with LF for each line ending, which is all that the rest of this module looks for.
-fn plain(text: Str) -> Text {
+// The text with LF for each line ending, and a plain space for each other blank. Those are all that
+// the rest of this module looks for.
+pub fn plain(text: Str) -> Text {
   Text.from_chars(text.replace("\r\n", "\n").char_list().map(it => plain_char(it)))
 }
 
