@@ -114,6 +114,19 @@ fn find_cover(marks: [Mark], index: Int, signposts: [Signpost]) -> List<Text> {
     == (every at in 0..marks.size { at == index or marks[index].is_clear_of(marks[at].piece) }
       and every post in signposts { marks[index].is_clear_of(post.piece) })
 
+  // Nothing is blamed unless it would cover this landmark.
+  claim every message in result {
+    any at in 0..marks.size {
+      at != index
+        and not marks[index].is_clear_of(marks[at].piece)
+        and message == marks[index].covered_by(marks[at].landmark.label())
+    }
+      or any post in signposts {
+        not marks[index].is_clear_of(post.piece)
+          and message == marks[index].covered_by(post.sign.label())
+      }
+  }
+
   mark = marks[index]
   var messages = List<Text>()
   for at, other in marks {
