@@ -50,7 +50,8 @@ None.
 - A sign on two rows is broken at the space that leaves its wider row narrowest, and never at a
   hyphen. So words with no space, as in Japanese, stay on one row.
 - A sign's size comes from a generous guess at each letter's width, since the viewer chooses the font.
-  So one with many narrow letters may be refused as too long though it would have fitted.
+  So one with many narrow letters may be refused as too long though it would have fitted, and one
+  made mostly of unusually wide ones, such as щ or œ, may run over its board.
 - A tree is cleared for a sign if its box would meet the board, and not just the post. None is
   cleared for a stop that isn't a pause, or for the frame on which a rehearsal opens or ends.
 - A stretch that starts at pace 0 runs to the strip's left edge. The last stretch runs to the right

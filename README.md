@@ -62,8 +62,8 @@ as its church goes by, put the church on the far layer. examples/carlisle.txt ha
 
 A sign's words have 164 pixels across its board. They're set at up to 24 pixels on one row, or at up
 to 15 on two, broken at a space, if that makes them larger. A sign that would be under 10 pixels is
-refused as too long. Roughly 50 letters fit, counting the spaces. A row holds 27 small letters, 16
-capitals or 13 Japanese characters, and a word is never split.
+refused as too long. Roughly 50 letters fit, counting the spaces. A row holds about 27 small letters,
+16 capitals or 13 Japanese characters, and a word is never split.
 
 Whatever would hide a sign's board is cleared from the verge: when the crank is at the sign's
 distance, during a pause, and on the song's first frame and its last. At other times the verge may

@@ -16,6 +16,10 @@ awk 'BEGIN {
 [ "$(grep -c ' sign: ' timetable)" = 20446 ] || { echo "expected 20446 signs in the timetable"; exit 1; }
 grep -q ' 143115.0 .* sign: Sign 20445$' timetable
 
+# In a forest, each of the verge's tall trees is held against every sign.
+{ cat song; echo "forest 0 to 1000000"; } > wooded
+"$PROGRAM" plan wooded | cmp - timetable
+
 "$PROGRAM" paint song out
 signs=$(grep -c "class='sign'" out/scroll.svg)
 place=$(sed -n "s/^<text x='\([^']*\)'.*>Sign 20445<.*/\1/p" out/strip-5-road.svg)
