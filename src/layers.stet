@@ -14,6 +14,9 @@ pub const track_bottom = 510
 pub const ticks_per_pace = 10_000
 pub const max_paces = 1_000_000  // more than the longest song can cover at the highest speed
 
+// A layer's gear is in pixels for each pace, so one tick moves it by that many subpixels.
+pub const subpixels_per_pixel = ticks_per_pace
+
 pub type Paces = Int where 0 <= it <= max_paces
 pub type Ticks = Int where 0 <= it <= max_paces * ticks_per_pace
 
@@ -35,8 +38,11 @@ pub fn Layer.is_nearer_than(self, other: Layer) -> Bool { Int(self) > Int(other)
 // Landmarks stand behind the walker, and in front of the mountains.
 pub fn Layer.takes_landmarks(self) -> Bool { self is :far | :middle | :near }
 
-// How far the layer has slid to the left, in ten-thousandths of a pixel.
+// How far the layer has slid to the left, in subpixels.
 pub fn Layer.shift(self, crank: Ticks) -> Int { crank * @gear }
+
+// Where a place on a strip appears in the window, in subpixels, which are 10,000 to a pixel.
+pub spec fn in_window(layer: Layer, x: Int, crank: Int) -> Int { x * 10_000 - crank * layer.gear }
 
 // The place on the layer's strip that's in the middle of the window after this many paces.
 pub fn Layer.strip_x(self, paces: Paces) -> Int {
@@ -49,7 +55,7 @@ pub fn Layer.strip_x(self, paces: Paces) -> Int {
 pub fn Layer.strip_width(self, end: Ticks) -> Int {
   claim result * 10_000 - @shift(end) >= window_width * 10_000
 
-  window_width + @shift(end).ceil_div(10_000)
+  window_width + @shift(end).ceil_div(subpixels_per_pixel)
 }
 
 // However little the crank turns, every layer moves, and a nearer one moves more.

@@ -1,5 +1,5 @@
 // Puts each landmark on its strip, and says what would stand in front of it.
-import ./layers { Layer, Paces, Ticks, ticks_per_pace }
+import ./layers { Layer, in_window }
 import ./piece { Box, Piece }
 import ./sights
 import ./signs { Signpost }
@@ -11,13 +11,6 @@ pub data Mark { landmark: Landmark, piece: Piece }
 
 // The ground is leveled to this line under each landmark that's on land.
 pub fn terrace(layer: Layer) -> Int { (layer.crest + layer.valley) / 2 }
-
-// Where a place on a strip appears in the window, in ten-thousandths of a pixel.
-pub spec fn in_window(layer: Layer, x: Int, crank: Int) -> Int { x * 10_000 - crank * layer.gear }
-
-pub spec fn is_centered(piece: Piece, crank: Int) -> Bool {
-  in_window(piece.layer, piece.x, crank) == 960 / 2 * 10_000
-}
 
 // Whether the two pieces' boxes are apart in the window, with the crank at this position.
 pub spec fn are_apart(a: Piece, b: Piece, crank: Int) -> Bool {
@@ -37,7 +30,7 @@ pub spec fn Mark.is_above_foreground(self) -> Bool {
 
 pub fn place(landmark: Landmark) -> Mark {
   claim result.landmark == landmark and result.piece.layer == landmark.layer
-  claim is_centered(result.piece, landmark.paces * 10_000)
+  claim result.piece.is_centered(landmark.paces * 10_000)
   claim every front: Layer {
     if front.is_nearer_than(landmark.layer) { result.piece.y < front.crest }
   }

@@ -1,6 +1,6 @@
 // A figure that has been put on a layer.
 import ./figure { Figure }
-import ./layers { Layer }
+import ./layers { Layer, in_window }
 
 pub type Percent = Int where 1 <= it <= 1000
 
@@ -13,6 +13,11 @@ pub data Box { left: Int, right: Int, top: Int, bottom: Int }
 pub spec fn Piece.left(self) -> Int { (@x * 100 - @figure.reach * @scale).floor_div(100) }
 pub spec fn Piece.right(self) -> Int { (@x * 100 + @figure.reach * @scale).ceil_div(100) }
 pub spec fn Piece.top(self) -> Int { (@y * 100 - @figure.height * @scale).floor_div(100) }
+
+// With the crank at this position, its foot is in the middle of the window.
+pub spec fn Piece.is_centered(self, crank: Int) -> Bool {
+  in_window(@layer, @x, crank) == 960 / 2 * 10_000
+}
 
 pub fn Piece.box(self) -> Box {
   claim result.left == @left() and result.right == @right()

@@ -3,7 +3,7 @@ import random
 import ./crank { Crank }
 import ./ground { Ground }
 import ./layers { Layer, Ticks }
-import ./marks { Mark, are_all_in_view, is_centered }
+import ./marks { Mark, are_all_in_view }
 import ./piece { Piece }
 import ./scenery
 import ./signs { Signpost }
@@ -25,7 +25,7 @@ pub type Scene {
   // No strip runs out before the song does.
   claim every ground in @grounds {
     every position in @crank.positions {
-      marks.in_window(ground.layer, ground.width(), position) >= 960 * 10_000
+      layers.in_window(ground.layer, ground.width(), position) >= 960 * 10_000
     }
   }
   // Every landmark is there, on the layer that was asked for.
@@ -36,7 +36,7 @@ pub type Scene {
   claim every it in @marks {
     it.landmark.frame < @crank.positions.size
       and @crank.positions[it.landmark.frame] == it.landmark.paces * 10_000
-      and is_centered(it.piece, @crank.positions[it.landmark.frame])
+      and it.piece.is_centered(@crank.positions[it.landmark.frame])
   }
   // No other landmark covers it then.
   claim are_all_in_view(@marks)
@@ -63,7 +63,7 @@ pub type Scene {
   // The crank gets as far as its distance, and it's in the middle of the window there.
   claim every it in @signposts {
     it.sign.paces * 10_000 <= @crank.positions[@song.length]
-      and is_centered(it.piece, it.sign.paces * 10_000)
+      and it.piece.is_centered(it.sign.paces * 10_000)
   }
   // No prop covers its board there, in a pause, or on the song's first frame or its last.
   claim every piece in @scenery { scenery.leaves_signs_clear(piece, @song, @crank.positions) }

@@ -1,8 +1,8 @@
 // Scatters props over a strip, and clears away any that would hide a landmark or a sign.
 import random { Rng }
 import ./ground { Ground }
-import ./layers { Layer, Ticks, ticks_per_pace }
-import ./marks { Mark, in_window }
+import ./layers { Layer, Ticks, in_window, subpixels_per_pixel, ticks_per_pace }
+import ./marks { Mark }
 import ./piece { Box, Piece }
 import ./props { Prop }
 import ./signs
@@ -149,14 +149,13 @@ pub spec fn leaves_signs_clear(piece: Piece, song: Song, positions: [Ticks]) -> 
   }
 }
 
-// The columns of the window that a box fills, in ten-thousandths of a pixel.
+// The columns of the window that a box fills, in subpixels.
 data Columns { left: Int, right: Int }
 
 fn columns(layer: Layer, box: Box, crank: Ticks) -> Columns {
-  Columns {
-    left: max(box.left * 10_000 - layer.shift(crank), 0),
-    right: min(box.right * 10_000 - layer.shift(crank), layers.window_width * 10_000),
-  }
+  left = box.left * subpixels_per_pixel - layer.shift(crank)
+  right = box.right * subpixels_per_pixel - layer.shift(crank)
+  Columns { left: max(left, 0), right: min(right, layers.window_width * subpixels_per_pixel) }
 }
 
 fn Columns.meet(self, other: Columns) -> Bool { max(@left, other.left) < min(@right, other.right) }

@@ -25,11 +25,12 @@ fn caption_text(words: Str, margin: Int = 4) -> Html {
 // What a document shows: one frame, or each in its turn.
 type Showing = still(Frame) | animated(Playback)
 type Transform = translate | rotate
+
+// A number in an SVG transform. Its last place is one subpixel, so no layer's shift is rounded.
 type FourPlaces = Decimal(4)
 
-// The numbers of an SVG transform, in ten-thousandths so that nothing is rounded.
-fn decimals(numbers: [Int]) -> Text {
-  texts = numbers.map(it => FourPlaces.units(it).text().without_trailing_zeros())
+fn decimals(numbers: [FourPlaces]) -> Text {
+  texts = numbers.map(it => it.text().without_trailing_zeros())
   texts.join(" ")
 }
 
@@ -39,7 +40,7 @@ fn moving(
   showing: Showing,
   kind: Transform,
   content: Html,
-  numbers_at: fn(Frame) -> List<Int>,
+  numbers_at: fn(Frame) -> List<FourPlaces>,
 ) -> Html {
   playing = match showing {
     :still(frame) =>
@@ -62,7 +63,7 @@ fn traveler(scene: Scene, showing: Showing) -> Html {
   var legs = List<Html>()
   for side in [-1, 1] {
     legs.push(moving(showing, :rotate, svg.shapes(walker.leg().shapes), frame => {
-      [side * walker.swing(scene.crank, frame) * 10_000, 0, walker.hip_height * 10_000]
+      [FourPlaces(side * walker.swing(scene.crank, frame)), 0, FourPlaces(walker.hip_height)]
     }))
   }
 
@@ -81,7 +82,7 @@ fn window(scene: Scene, showing: Showing, words: Html, footer: Footer = Footer {
   for ground in scene.grounds {
     layer = ground.layer
     strip = moving(showing, :translate, svg.layer(scene, ground), frame => {
-      [-layer.shift(scene.crank.positions[frame])]
+      [FourPlaces.units(-layer.shift(scene.crank.positions[frame]))]
     })
 
     parts.push("<g id='{layer.name}'>{strip}</g>\n")

@@ -1,7 +1,7 @@
 // The long strips, for building a real scroll.
 import markup
 import ./ground { Ground }
-import ./layers { Layer, window_height, window_width }
+import ./layers { Layer, subpixels_per_pixel, window_height, window_width }
 import ./lettering
 import ./scene { Scene }
 import ./song { Song }
@@ -38,8 +38,8 @@ data Guide { x: F64, row: Int, label: Text, font_size: F64 }
 fn lay_out_guides(scene: Scene, ground: Ground) -> List<Guide> {
   var guides = List<Guide>(), row_ends = List<F64>()
   for (frame, words) in timings(scene.song, ground.layer) {
-    x = F64(layers.window_middle * 10_000 + ground.layer.shift(scene.crank.positions[frame]))
-      / 10_000.0
+    shift = ground.layer.shift(scene.crank.positions[frame])
+    x = F64(layers.window_middle * subpixels_per_pixel + shift) / F64(subpixels_per_pixel)
     label = "{timing.clock(frame)} {words}"
     font_size = lettering.size_to_fit(label, F64(ground.width() - 2 * padding) - x, 12.0)
     row = row_ends.find_where(end => end <= x) else row_ends.size
