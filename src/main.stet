@@ -2,9 +2,9 @@
 import cli
 import io
 import printf
+import ./cover
 import ./crank
 import ./layers { Layer }
-import ./marks
 import ./rehearsal
 import ./report
 import ./scene { Scene }
@@ -127,7 +127,7 @@ fn main() -> u8 {
       sheet.Mistakes(e) => complain(1, e.messages)
       crank.Unplayable(e) => complain(1, e.messages)
       signs.Unreached(e) => complain(1, e.messages)
-      marks.Crowded(e) => complain(1, e.messages)
+      cover.Covered(e) => complain(1, e.messages)
       rehearsal.NoPassage(e) => complain(2, [e.message])
       BadArgument(e) => complain(2, [e.message])
       io.Error(e) => complain(2, ["{e}"])

@@ -1,9 +1,10 @@
 // The whole landscape, and the cranking that goes with it. Every picture is drawn from a Scene.
 import random
+import ./cover
 import ./crank { Crank }
 import ./ground { Ground }
 import ./layers { Layer, Ticks }
-import ./marks { Mark, are_all_in_view }
+import ./marks { Mark }
 import ./piece { Piece }
 import ./scenery
 import ./signs { Signpost }
@@ -39,12 +40,12 @@ pub type Scene {
       and it.piece.is_centered(@crank.positions[it.landmark.frame])
   }
   // No other landmark covers it then.
-  claim are_all_in_view(@marks)
+  claim cover.are_all_in_view(@marks)
   // Nor does a sign.
-  claim marks.are_clear_of_signs(@marks, @signposts)
+  claim cover.are_clear_of_signs(@marks, @signposts)
   // Nor does a tree, a house or any other prop.
   claim every piece in @scenery {
-    every it in @marks { it.is_clear_of(piece) }
+    every it in @marks { not cover.would_cover(piece, it) }
   }
   // Nor does a nearer hill.
   claim every it in @marks {
@@ -66,7 +67,7 @@ pub type Scene {
       and it.piece.is_centered(it.sign.paces * 10_000)
   }
   // No prop covers its board there, in a pause, or on the song's first frame or its last.
-  claim every piece in @scenery { scenery.leaves_signs_clear(piece, @song, @crank.positions) }
+  claim every piece in @scenery { cover.leaves_signs_clear(piece, @song, @crank.positions) }
 
 pub fn compose(take song: Song) -> Scene {
   proved require song.is_in_order()
@@ -84,16 +85,16 @@ pub fn compose(take song: Song) -> Scene {
   }
 
   // Only the proved check refuses landmarks for cover, and it's shown each of them just once.
-  claim if fails marks.Crowded(_) {
-    marks.check_views called and marks.check_views never returned _
+  claim if fails cover.Covered(_) {
+    cover.check_landmarks called and cover.check_landmarks never returned _
   }
 
-  claim before marks.check_views(_, posts) {
+  claim before cover.check_landmarks(_, posts) {
     posts.size == (old song).signs.size
       and every i in 0..posts.size { posts[i].sign == (old song).signs[i] }
   }
 
-  claim before marks.check_views(all, _) {
+  claim before cover.check_landmarks(all, _) {
     all.size == (old song).landmarks.size
       and every i in 0..all.size { all[i].landmark == (old song).landmarks[i] }
   }
@@ -104,7 +105,7 @@ pub fn compose(take song: Song) -> Scene {
   var placed = List<Mark>()
   for landmark in song.landmarks { placed.push(marks.place(landmark)) }
   signposts = song.signs.map(sign => signs.place(sign))
-  marks.check_views(placed, signposts)
+  cover.check_landmarks(placed, signposts)
 
   var grounds = List<Ground>(), props = List<Piece>()
   for layer in Layer.all {
@@ -115,6 +116,6 @@ pub fn compose(take song: Song) -> Scene {
     grounds.push(land)
   }
 
-  cleared = scenery.clear_views(scenery.clear_boards(props, song, turning.positions), placed)
+  cleared = cover.clear_views(cover.clear_boards(props, song, turning.positions), placed)
   Scene { song, crank: turning, grounds, marks: placed, signposts, scenery: cleared }
 }

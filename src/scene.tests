@@ -36,7 +36,7 @@ fn outcome(text: Str) -> (Crank?, List<Ground>, List<Mark>, List<Piece>, List<Te
       sheet.Mistakes(e) => panic("{e.messages}")
       crank.Unplayable(e) => e.messages
       signs.Unreached(e) => e.messages
-      marks.Crowded(e) => e.messages
+      cover.Covered(e) => e.messages
     }
 
     return (none, [], [], [], messages)

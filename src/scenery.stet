@@ -1,12 +1,10 @@
-// Scatters props over a strip, and clears away any that would hide a landmark or a sign.
+// Scatters props over a strip.
 import random { Rng }
 import ./ground { Ground }
-import ./layers { Layer, Ticks, in_window, subpixels_per_pixel, ticks_per_pace }
-import ./marks { Mark }
-import ./piece { Box, Piece }
+import ./layers { Layer }
+import ./piece { Piece }
 import ./props { Prop }
-import ./signs
-import ./song { Country, Sign, Song }
+import ./song { Country }
 import ./zones { Zone }
 
 // What a prop is put on.
@@ -96,114 +94,4 @@ pub fn scatter(ground: Ground, edit rng: Rng) -> List<Piece> {
 
   pieces.sort_by(piece => piece.y)
   pieces
-}
-
-fn hides_any(piece: Piece, all: [Mark]) -> Bool {
-  claim result == not every mark in all { mark.is_clear_of(piece) }
-
-  for mark in all {
-    if mark.is_hidden_by(piece) { return true }
-  }
-
-  false
-}
-
-pub fn clear_views(take pieces: List<Piece>, all: [Mark]) -> List<Piece> {
-  claim every piece in result {
-    every mark in all { mark.is_clear_of(piece) }
-  }
-
-  // Nothing else is cleared away, and the rest keep their order.
-  claim result == (old pieces).filter(piece => every mark in all { mark.is_clear_of(piece) })
-
-  var kept = List<Piece>()
-  for piece in take pieces {
-    if not hides_any(piece, all) { kept.push(piece) }
-  }
-
-  kept
-}
-
-// With the crank at this position, the piece is in front of the sign, and its box meets the board
-// inside the window. The board is 180 pixels wide, and fills the rows from 328 to 372.
-spec fn covers_board(piece: Piece, sign: Sign, crank: Int) -> Bool {
-  middle = 480 * 10_000 + (sign.paces * 10_000 - crank) * Layer.road.gear
-  left = max(in_window(piece.layer, piece.left(), crank), middle - 90 * 10_000)
-  right = min(in_window(piece.layer, piece.right(), crank), middle + 90 * 10_000)
-  piece.layer.gear > Layer.road.gear
-    and piece.top() < 372
-    and 328 < piece.y
-    and max(left, 0) < min(right, 960 * 10_000)
-}
-
-// The piece covers no sign at that sign's distance, on the song's first frame or its last, or in a
-// pause. The crank is still from the start of a pause to its end.
-pub spec fn leaves_signs_clear(piece: Piece, song: Song, positions: [Ticks]) -> Bool {
-  song.length < positions.size and every sign in song.signs {
-    not covers_board(piece, sign, sign.paces * 10_000)
-      and not covers_board(piece, sign, positions[0])
-      and not covers_board(piece, sign, positions[song.length])
-      and every pause in song.pauses {
-        pause.from < positions.size and not covers_board(piece, sign, positions[pause.from])
-      }
-  }
-}
-
-// The columns of the window that a box fills, in subpixels.
-data Columns { left: Int, right: Int }
-
-fn columns(layer: Layer, box: Box, crank: Ticks) -> Columns {
-  left = box.left * subpixels_per_pixel - layer.shift(crank)
-  right = box.right * subpixels_per_pixel - layer.shift(crank)
-  Columns { left: max(left, 0), right: min(right, layers.window_width * subpixels_per_pixel) }
-}
-
-fn Columns.meet(self, other: Columns) -> Bool { max(@left, other.left) < min(@right, other.right) }
-
-fn hides_a_sign(piece: Piece, all: [Sign], rests: [Ticks]) -> Bool {
-  claim result == not every sign in all {
-    not covers_board(piece, sign, sign.paces * 10_000)
-      and every rest in rests { not covers_board(piece, sign, rest) }
-  }
-
-  if not piece.layer.is_nearer_than(:road) { return false }
-  box = piece.box()
-  if box.top >= signs.board_bottom or box.bottom <= signs.board_top { return false }
-
-  for sign in all {
-    crank = sign.paces * ticks_per_pace
-    if columns(piece.layer, box, crank).meet(columns(:road, signs.board_box(sign), crank)) {
-      return true
-    }
-  }
-
-  for rest in rests {
-    own = columns(piece.layer, box, rest)
-    if own.left >= own.right { continue }  // It's out of the window, as it is at most rests.
-    for sign in all {
-      if own.meet(columns(:road, signs.board_box(sign), rest)) { return true }
-    }
-  }
-
-  false
-}
-
-pub fn clear_boards(take pieces: List<Piece>, song: Song, positions: [Ticks]) -> List<Piece> {
-  proved require song.length < positions.size
-  proved require every pause in song.pauses { pause.from < positions.size }
-  claim every piece in result { leaves_signs_clear(piece, song, positions) }
-
-  // Nothing else is cleared away, and the rest keep their order.
-  claim result == (old pieces).filter(piece => leaves_signs_clear(piece, song, positions))
-
-  var rests = song.pauses.map(pause => positions[pause.from])
-  rests.push(positions[0])
-  rests.push(positions[song.length])
-
-  var kept = List<Piece>()
-  for piece in take pieces {
-    if not hides_a_sign(piece, song.signs, rests) { kept.push(piece) }
-  }
-
-  kept
 }

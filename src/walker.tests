@@ -2,7 +2,7 @@ import ./marks
 import ./sheet
 import ./song { Landmark, Sight }
 
-test "the walker is too short to hide any landmark" {
+test "the walker is too short to cover any landmark" {
   layer = each(layers.Layer.all.filter(it => it.takes_landmarks()))
   mark = marks.place(Landmark { name: "A", sight: each(Sight.all), layer, frame: 0, paces: 0 })
   expect ground_y - max(body().height, leg().height) > mark.piece.box().bottom

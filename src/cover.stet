@@ -1,0 +1,239 @@
+// What would cover a landmark or a sign's board. Scenery that would is cleared away, and a sheet is
+// refused if one of its own landmarks or signs would cover a landmark.
+import ./layers { Layer, Ticks, in_window, subpixels_per_pixel, ticks_per_pace }
+import ./marks { Mark }
+import ./piece { Box, Piece }
+import ./signs { Signpost }
+import ./song { Sign, Song }
+
+// Whether the two pieces' boxes are apart in the window, with the crank at this position.
+spec fn are_apart(a: Piece, b: Piece, crank: Int) -> Bool {
+  a.y <= b.top()
+    or b.y <= a.top()
+    or in_window(a.layer, a.right(), crank) <= in_window(b.layer, b.left(), crank)
+    or in_window(b.layer, b.right(), crank) <= in_window(a.layer, a.left(), crank)
+}
+
+// On the landmark's cue, the piece is neither behind it nor apart from it. One on the same strip
+// isn't behind, since the two would be painted over each other.
+pub spec fn would_cover(piece: Piece, mark: Mark) -> Bool {
+  piece.layer.gear >= mark.piece.layer.gear
+    and not are_apart(piece, mark.piece, mark.landmark.paces * 10_000)
+}
+
+// A cue is at a whole number of paces, so every layer has slid by whole pixels.
+fn covers_landmark(piece: Piece, mark: Mark) -> Bool {
+  claim result == would_cover(piece, mark)
+
+  if mark.piece.layer.is_nearer_than(piece.layer) { return false }
+  slide = mark.landmark.paces * (piece.layer.gear - mark.piece.layer.gear)
+  own = mark.piece.box()
+  box = piece.box()
+  box.left - slide < own.right
+    and own.left < box.right - slide
+    and box.top < own.bottom
+    and own.top < box.bottom
+}
+
+// The landmarks that another landmark or a sign would cover, with a message for each such pair.
+pub data Covered { messages: List<Text> }
+
+pub spec fn are_all_in_view(marks: [Mark]) -> Bool {
+  every i in 0..marks.size {
+    every j in 0..marks.size { i == j or not would_cover(marks[j].piece, marks[i]) }
+  }
+}
+
+fn complaint(mark: Mark, in_front: Str) -> Text {
+  "{mark.landmark.label()} would be covered by {in_front}: move them further apart"
+}
+
+pub spec fn are_clear_of_signs(marks: [Mark], signposts: [Signpost]) -> Bool {
+  every mark in marks {
+    every post in signposts { not would_cover(post.piece, mark) }
+  }
+}
+
+// There's a message for every landmark and every sign that would cover this one on its cue.
+spec fn names_all_cover(
+  messages: [Text],
+  marks: [Mark],
+  index: Int,
+  signposts: [Signpost],
+) -> Bool {
+  0 <= index < marks.size
+    and every at in 0..marks.size {
+      at == index
+        or not would_cover(marks[at].piece, marks[index])
+        or messages.has(complaint(marks[index], marks[at].landmark.label()))
+    }
+    and every post in signposts {
+      not would_cover(post.piece, marks[index])
+        or messages.has(complaint(marks[index], post.sign.label()))
+    }
+}
+
+fn find_cover(marks: [Mark], index: Int, signposts: [Signpost]) -> List<Text> {
+  claim names_all_cover(result, marks, index, signposts)
+  claim result.is_empty()
+    == (every at in 0..marks.size {
+      at == index or not would_cover(marks[at].piece, marks[index])
+    } and every post in signposts { not would_cover(post.piece, marks[index]) })
+
+  // Nothing is blamed unless it would cover this landmark.
+  claim every message in result {
+    any at in 0..marks.size {
+      at != index
+        and would_cover(marks[at].piece, marks[index])
+        and message == complaint(marks[index], marks[at].landmark.label())
+    }
+      or any post in signposts {
+        would_cover(post.piece, marks[index])
+          and message == complaint(marks[index], post.sign.label())
+      }
+  }
+
+  mark = marks[index]
+  var messages = List<Text>()
+  for at, other in marks {
+    if at != index and covers_landmark(other.piece, mark) {
+      messages.push(complaint(mark, other.landmark.label()))
+    }
+  }
+
+  for post in signposts {
+    if covers_landmark(post.piece, mark) { messages.push(complaint(mark, post.sign.label())) }
+  }
+
+  messages
+}
+
+pub fn check_landmarks(marks: [Mark], signposts: [Signpost]) {
+  claim succeeds == (are_all_in_view(marks) and are_clear_of_signs(marks, signposts))
+  claim if fails Covered(refusal) {
+    every i in 0..marks.size { names_all_cover(refusal.messages, marks, i, signposts) }
+  }
+
+  var messages = List<Text>()
+  for index in 0..marks.size {
+    invariant if messages.is_empty() {
+      every i in 0..index {
+        every j in 0..marks.size { i == j or not would_cover(marks[j].piece, marks[i]) }
+      }
+    }
+
+    messages.append(find_cover(marks, index, signposts))
+  }
+
+  if not messages.is_empty() { fail Covered { messages } }
+}
+
+fn covers_any_landmark(piece: Piece, all: [Mark]) -> Bool {
+  claim result == not every mark in all { not would_cover(piece, mark) }
+
+  for mark in all {
+    if covers_landmark(piece, mark) { return true }
+  }
+
+  false
+}
+
+pub fn clear_views(take pieces: List<Piece>, all: [Mark]) -> List<Piece> {
+  claim every piece in result {
+    every mark in all { not would_cover(piece, mark) }
+  }
+
+  // Nothing else is cleared away, and the rest keep their order.
+  claim result == (old pieces).filter(piece => every mark in all { not would_cover(piece, mark) })
+
+  var kept = List<Piece>()
+  for piece in take pieces {
+    if not covers_any_landmark(piece, all) { kept.push(piece) }
+  }
+
+  kept
+}
+
+// With the crank at this position, the piece is in front of the sign, and its box meets the board
+// inside the window. The board is 180 pixels wide, and fills the rows from 328 to 372.
+spec fn would_cover_board(piece: Piece, sign: Sign, crank: Int) -> Bool {
+  middle = 480 * 10_000 + (sign.paces * 10_000 - crank) * Layer.road.gear
+  left = max(in_window(piece.layer, piece.left(), crank), middle - 90 * 10_000)
+  right = min(in_window(piece.layer, piece.right(), crank), middle + 90 * 10_000)
+  piece.layer.gear > Layer.road.gear
+    and piece.top() < 372
+    and 328 < piece.y
+    and max(left, 0) < min(right, 960 * 10_000)
+}
+
+// The piece covers no sign at that sign's distance, on the song's first frame or its last, or in a
+// pause. The crank is still from the start of a pause to its end.
+pub spec fn leaves_signs_clear(piece: Piece, song: Song, positions: [Ticks]) -> Bool {
+  song.length < positions.size and every sign in song.signs {
+    not would_cover_board(piece, sign, sign.paces * 10_000)
+      and not would_cover_board(piece, sign, positions[0])
+      and not would_cover_board(piece, sign, positions[song.length])
+      and every pause in song.pauses {
+        pause.from < positions.size and not would_cover_board(piece, sign, positions[pause.from])
+      }
+  }
+}
+
+// The columns of the window that a box fills, in subpixels.
+data Columns { left: Int, right: Int }
+
+fn columns(layer: Layer, box: Box, crank: Ticks) -> Columns {
+  left = box.left * subpixels_per_pixel - layer.shift(crank)
+  right = box.right * subpixels_per_pixel - layer.shift(crank)
+  Columns { left: max(left, 0), right: min(right, layers.window_width * subpixels_per_pixel) }
+}
+
+fn Columns.meet(self, other: Columns) -> Bool { max(@left, other.left) < min(@right, other.right) }
+
+fn covers_any_board(piece: Piece, all: [Sign], rests: [Ticks]) -> Bool {
+  claim result == not every sign in all {
+    not would_cover_board(piece, sign, sign.paces * 10_000)
+      and every rest in rests { not would_cover_board(piece, sign, rest) }
+  }
+
+  if not piece.layer.is_nearer_than(:road) { return false }
+  box = piece.box()
+  if box.top >= signs.board_bottom or box.bottom <= signs.board_top { return false }
+
+  for sign in all {
+    crank = sign.paces * ticks_per_pace
+    if columns(piece.layer, box, crank).meet(columns(:road, signs.board_box(sign), crank)) {
+      return true
+    }
+  }
+
+  for rest in rests {
+    own = columns(piece.layer, box, rest)
+    if own.left >= own.right { continue }  // It's out of the window, as it is at most rests.
+    for sign in all {
+      if own.meet(columns(:road, signs.board_box(sign), rest)) { return true }
+    }
+  }
+
+  false
+}
+
+pub fn clear_boards(take pieces: List<Piece>, song: Song, positions: [Ticks]) -> List<Piece> {
+  proved require song.length < positions.size
+  proved require every pause in song.pauses { pause.from < positions.size }
+  claim every piece in result { leaves_signs_clear(piece, song, positions) }
+
+  // Nothing else is cleared away, and the rest keep their order.
+  claim result == (old pieces).filter(piece => leaves_signs_clear(piece, song, positions))
+
+  var rests = song.pauses.map(pause => positions[pause.from])
+  rests.push(positions[0])
+  rests.push(positions[song.length])
+
+  var kept = List<Piece>()
+  for piece in take pieces {
+    if not covers_any_board(piece, song.signs, rests) { kept.push(piece) }
+  }
+
+  kept
+}
