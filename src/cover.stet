@@ -16,7 +16,7 @@ spec fn are_apart(a: Piece, b: Piece, crank: Int) -> Bool {
 
 // On the landmark's cue, the piece is neither behind it nor apart from it. One on the same strip
 // isn't behind, since the two would be painted over each other.
-pub spec fn would_cover(piece: Piece, mark: Mark) -> Bool {
+spec fn would_cover(piece: Piece, mark: Mark) -> Bool {
   piece.layer.gear >= mark.piece.layer.gear
     and not are_apart(piece, mark.piece, mark.landmark.paces * 10_000)
 }
@@ -128,30 +128,8 @@ pub fn check_landmarks(marks: [Mark], signposts: [Signpost]) {
   if not messages.is_empty() { fail Covered { messages } }
 }
 
-fn covers_any_landmark(piece: Piece, all: [Mark]) -> Bool {
-  claim result == not every mark in all { not would_cover(piece, mark) }
-
-  for mark in all {
-    if covers_landmark(piece, mark) { return true }
-  }
-
-  false
-}
-
-pub fn clear_views(take pieces: List<Piece>, all: [Mark]) -> List<Piece> {
-  claim every piece in result {
-    every mark in all { not would_cover(piece, mark) }
-  }
-
-  // Nothing else is cleared away, and the rest keep their order.
-  claim result == (old pieces).filter(piece => every mark in all { not would_cover(piece, mark) })
-
-  var kept = List<Piece>()
-  for piece in take pieces {
-    if not covers_any_landmark(piece, all) { kept.push(piece) }
-  }
-
-  kept
+pub spec fn leaves_landmarks_clear(piece: Piece, marks: [Mark]) -> Bool {
+  every mark in marks { not would_cover(piece, mark) }
 }
 
 // With the crank at this position, the piece is in front of the sign, and its box meets the board
@@ -179,7 +157,8 @@ pub spec fn leaves_signs_clear(piece: Piece, song: Song, positions: [Ticks]) -> 
   }
 }
 
-// The columns of the window that a box fills, in subpixels.
+// The columns of the window that a box fills. They're in subpixels, since the crank may come to
+// rest between two paces.
 data Columns { left: Int, right: Int }
 
 fn columns(layer: Layer, box: Box, crank: Ticks) -> Columns {
@@ -218,13 +197,19 @@ fn covers_any_board(piece: Piece, all: [Sign], rests: [Ticks]) -> Bool {
   false
 }
 
-pub fn clear_boards(take pieces: List<Piece>, song: Song, positions: [Ticks]) -> List<Piece> {
+pub fn clear_scenery(
+  take pieces: List<Piece>,
+  marks: [Mark],
+  song: Song,
+  positions: [Ticks],
+) -> List<Piece> {
   proved require song.length < positions.size
   proved require every pause in song.pauses { pause.from < positions.size }
-  claim every piece in result { leaves_signs_clear(piece, song, positions) }
 
-  // Nothing else is cleared away, and the rest keep their order.
-  claim result == (old pieces).filter(piece => leaves_signs_clear(piece, song, positions))
+  // Just what would cover a landmark or a board is cleared away, and the rest keep their order.
+  claim result == (old pieces).filter(piece => {
+    leaves_landmarks_clear(piece, marks) and leaves_signs_clear(piece, song, positions)
+  })
 
   var rests = song.pauses.map(pause => positions[pause.from])
   rests.push(positions[0])
@@ -232,7 +217,8 @@ pub fn clear_boards(take pieces: List<Piece>, song: Song, positions: [Ticks]) ->
 
   var kept = List<Piece>()
   for piece in take pieces {
-    if not covers_any_board(piece, song.signs, rests) { kept.push(piece) }
+    if covers_any_board(piece, song.signs, rests) { continue }
+    if not marks.any(mark => covers_landmark(piece, mark)) { kept.push(piece) }
   }
 
   kept

@@ -50,5 +50,5 @@ test "only what would cover a landmark is cleared away" {
     post(:peaks, 780, 250),
   ]
 
-  expect clear_views(in_the_way[..] + harmless, [mill]) == harmless
+  expect clear_scenery(in_the_way[..] + harmless, [mill], Song { length: 0 }, [0]) == harmless
 }

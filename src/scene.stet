@@ -44,9 +44,7 @@ pub type Scene {
   // Nor does a sign.
   claim cover.are_clear_of_signs(@marks, @signposts)
   // Nor does a tree, a house or any other prop.
-  claim every piece in @scenery {
-    every it in @marks { not cover.would_cover(piece, it) }
-  }
+  claim every piece in @scenery { cover.leaves_landmarks_clear(piece, @marks) }
   // Nor does a nearer hill.
   claim every it in @marks {
     every ground in @grounds {
@@ -116,6 +114,6 @@ pub fn compose(take song: Song) -> Scene {
     grounds.push(land)
   }
 
-  cleared = cover.clear_views(cover.clear_boards(props, song, turning.positions), placed)
+  cleared = cover.clear_scenery(props, placed, song, turning.positions)
   Scene { song, crank: turning, grounds, marks: placed, signposts, scenery: cleared }
 }
