@@ -38,14 +38,53 @@ fn covers_landmark(piece: Piece, mark: Mark) -> Bool {
 // The landmarks that another landmark or a sign would cover, with a message for each such pair.
 pub data Covered { messages: List<Text> }
 
+fn complaint(mark: Mark, in_front: Str) -> Text {
+  "{mark.landmark.label()} would be covered by {in_front}: move them further apart"
+}
+
+// A complaint for each of the first `count` landmarks that would cover the one at `index`.
+spec fn landmark_complaints(marks: [Mark], index: Int, count: Int) -> [Text] {
+  in_front =
+    range_list(0, count).filter(at => at != index and would_cover(marks[at].piece, marks[index]))
+  in_front.map(at => complaint(marks[index], marks[at].landmark.label()))
+}
+
+spec fn sign_complaints(mark: Mark, signposts: [Signpost]) -> [Text] {
+  in_front = signposts.filter(post => would_cover(post.piece, mark))
+  in_front.map(post => complaint(mark, post.sign.label()))
+}
+
+// All that would cover this landmark on its cue is named, and nothing else is.
+spec fn complaints(marks: [Mark], index: Int, signposts: [Signpost]) -> [Text] {
+  landmark_complaints(marks, index, marks.size) + sign_complaints(marks[index], signposts)
+}
+
+fn find_cover(marks: [Mark], index: Int, signposts: [Signpost]) -> List<Text> {
+  claim result == complaints(marks, index, signposts)
+
+  mark = marks[index]
+  var messages = List<Text>()
+  for at, other in marks {
+    invariant messages == landmark_complaints(marks, index, at)
+
+    if at != index and covers_landmark(other.piece, mark) {
+      messages.push(complaint(mark, other.landmark.label()))
+    }
+  }
+
+  for at, post in signposts {
+    invariant messages == complaints(marks, index, signposts[..at])
+
+    if covers_landmark(post.piece, mark) { messages.push(complaint(mark, post.sign.label())) }
+  }
+
+  messages
+}
+
 pub spec fn are_all_in_view(marks: [Mark]) -> Bool {
   every i in 0..marks.size {
     every j in 0..marks.size { i == j or not would_cover(marks[j].piece, marks[i]) }
   }
-}
-
-fn complaint(mark: Mark, in_front: Str) -> Text {
-  "{mark.landmark.label()} would be covered by {in_front}: move them further apart"
 }
 
 pub spec fn are_clear_of_signs(marks: [Mark], signposts: [Signpost]) -> Bool {
@@ -54,68 +93,15 @@ pub spec fn are_clear_of_signs(marks: [Mark], signposts: [Signpost]) -> Bool {
   }
 }
 
-// There's a message for every landmark and every sign that would cover this one on its cue.
-spec fn names_all_cover(
-  messages: [Text],
-  marks: [Mark],
-  index: Int,
-  signposts: [Signpost],
-) -> Bool {
-  0 <= index < marks.size
-    and every at in 0..marks.size {
-      at == index
-        or not would_cover(marks[at].piece, marks[index])
-        or messages.has(complaint(marks[index], marks[at].landmark.label()))
-    }
-    and every post in signposts {
-      not would_cover(post.piece, marks[index])
-        or messages.has(complaint(marks[index], post.sign.label()))
-    }
-}
-
-fn find_cover(marks: [Mark], index: Int, signposts: [Signpost]) -> List<Text> {
-  claim names_all_cover(result, marks, index, signposts)
-  claim result.is_empty()
-    == (every at in 0..marks.size {
-      at == index or not would_cover(marks[at].piece, marks[index])
-    } and every post in signposts { not would_cover(post.piece, marks[index]) })
-
-  // Nothing is blamed unless it would cover this landmark.
-  claim every message in result {
-    any at in 0..marks.size {
-      at != index
-        and would_cover(marks[at].piece, marks[index])
-        and message == complaint(marks[index], marks[at].landmark.label())
-    }
-      or any post in signposts {
-        would_cover(post.piece, marks[index])
-          and message == complaint(marks[index], post.sign.label())
-      }
-  }
-
-  mark = marks[index]
-  var messages = List<Text>()
-  for at, other in marks {
-    if at != index and covers_landmark(other.piece, mark) {
-      messages.push(complaint(mark, other.landmark.label()))
-    }
-  }
-
-  for post in signposts {
-    if covers_landmark(post.piece, mark) { messages.push(complaint(mark, post.sign.label())) }
-  }
-
-  messages
-}
-
 pub fn check_landmarks(marks: [Mark], signposts: [Signpost]) {
   claim succeeds == (are_all_in_view(marks) and are_clear_of_signs(marks, signposts))
   claim if fails Covered(refusal) {
-    every i in 0..marks.size { names_all_cover(refusal.messages, marks, i, signposts) }
+    refusal.messages == range_list(0, marks.size).flat_map(i => complaints(marks, i, signposts))
   }
 
   var messages = List<Text>()
   for index in 0..marks.size {
+    invariant messages == range_list(0, index).flat_map(i => complaints(marks, i, signposts))
     invariant if messages.is_empty() {
       every i in 0..index {
         every j in 0..marks.size { i == j or not would_cover(marks[j].piece, marks[i]) }

@@ -2,14 +2,14 @@ import ./figure { Figure }
 import ./sheet
 import ./song { Landmark }
 
-fn complaints(cues: Str) -> List<Text> {
+fn refusals(cues: Str) -> List<Text> {
   placed = sheet.read("length 1:00\n{cues}").landmarks.map(landmark => marks.place(landmark))
   check_landmarks(placed, []) catch e { return e.messages }
   []
 }
 
 test "only the farther of two landmarks is covered" {
-  expect complaints("cue 0:10 20 far mill Mill\ncue 0:11 22 near oak Oak") == [
+  expect refusals("cue 0:10 20 far mill Mill\ncue 0:11 22 near oak Oak") == [
     "\"Mill\" (0:10.00, pace 20) would be covered by \"Oak\" (0:11.00, pace 22): "
       + "move them further apart",
   ]
@@ -17,19 +17,19 @@ test "only the farther of two landmarks is covered" {
 
 // The mill reaches 35 pixels and the oak 78, and five paces move the oak by 110.
 test "a nearer landmark has to be clear by the cue" {
-  expect complaints("cue 0:10 20 far mill Mill\ncue 0:13 25 near oak Oak").size == 1
-  expect complaints("cue 0:10 20 far mill Mill\ncue 0:13 26 near oak Oak").is_empty()
-  expect complaints("cue 0:10 20 far mill Mill\ncue 0:07 15 near oak Oak").size == 1
-  expect complaints("cue 0:10 20 far mill Mill\ncue 0:07 14 near oak Oak").is_empty()
+  expect refusals("cue 0:10 20 far mill Mill\ncue 0:13 25 near oak Oak").size == 1
+  expect refusals("cue 0:10 20 far mill Mill\ncue 0:13 26 near oak Oak").is_empty()
+  expect refusals("cue 0:10 20 far mill Mill\ncue 0:07 15 near oak Oak").size == 1
+  expect refusals("cue 0:10 20 far mill Mill\ncue 0:07 14 near oak Oak").is_empty()
 }
 
 test "a low landmark may pass below a distant one" {
-  expect complaints("cue 0:10 20 far mill Mill\ncue 0:10 20 near well Well").is_empty()
+  expect refusals("cue 0:10 20 far mill Mill\ncue 0:10 20 near well Well").is_empty()
 }
 
 test "two landmarks can't share a place on one strip" {
-  expect complaints("cue 0:10 20 far mill A\ncue 0:14 28 far mill B").size == 2
-  expect complaints("cue 0:10 20 far mill A\ncue 0:14 29 far mill B").is_empty()
+  expect refusals("cue 0:10 20 far mill A\ncue 0:14 28 far mill B").size == 2
+  expect refusals("cue 0:10 20 far mill A\ncue 0:14 29 far mill B").is_empty()
 }
 
 fn post(layer: Layer, x: Int, y: Int) -> Piece {
