@@ -47,6 +47,18 @@ pub const carlisle = """
   pause 0:56 to 1:00
   """
 
+// Its signs are where the scroll rests, and where it ends.
+pub const coast = """
+  length 0:30
+  sign 13|Ale & <beds>
+  cue 0:10 20 far church The spire
+  pause 0:10 to 0:14
+  sign 20 | St Bees
+  cue 0:26 44 far lighthouse The light
+  pause 0:26 to 0:30
+  sign 44 | Land's End
+  """
+
 // Thirty seconds, with four cues and a pause from frame 275 to 300.
 pub fn random_scene(seed: Int) -> Scene {
   var rng = random.new(seed), paces = 0
