@@ -1,10 +1,9 @@
 import ./figure { Figure }
-import ./sheet
+import ./samples { scene_of }
 import ./song { Landmark }
 
 fn refusals(cues: Str) -> List<Text> {
-  placed = sheet.read("length 1:00\n{cues}").landmarks.map(landmark => marks.place(landmark))
-  check_landmarks(placed, []) catch e { return e.messages }
+  _ = scene_of("length 1:00\n{cues}") catch Covered(e) { return e.messages }
   []
 }
 
@@ -30,6 +29,15 @@ test "a low landmark may pass below a distant one" {
 test "two landmarks can't share a place on one strip" {
   expect refusals("cue 0:10 20 far mill A\ncue 0:14 28 far mill B").size == 2
   expect refusals("cue 0:10 20 far mill A\ncue 0:14 29 far mill B").is_empty()
+}
+
+test "when two landmarks would cover a third, the first refusal names both" {
+  cues = "cue 0:18 26 near church Church\ncue 0:20 30 far castle Keep\ncue 0:22 34 near mill Mill"
+  keep = "\"Keep\" (0:20.00, pace 30) would be covered by"
+  expect refusals(cues) == [
+    "{keep} \"Church\" (0:18.00, pace 26): move them further apart",
+    "{keep} \"Mill\" (0:22.00, pace 34): move them further apart",
+  ]
 }
 
 fn post(layer: Layer, x: Int, y: Int) -> Piece {

@@ -13,28 +13,8 @@ const walk = """
   cue 0:16 28 far mill The mill
   """
 
-const impossible = """
-  length 0:20
-  cue 0:05 10 near oak The oak
-  cue 0:10 5 far mill The mill
-  cue 0:15 500 far ship The ship
-  """
-
-const impossible_report = """
-  scroll: "The mill" (0:10.00, pace 5) needs backward travel from "The oak" (0:05.00, pace 10)
-  scroll: "The ship" (0:15.00, pace 500) needs too much speed: from "The oak" (0:05.00, pace 10), at up to 6 paces a second, the scroll only reaches pace 70 by then
-
-  """
-
 fn with_tool(scene: fn()) {
-  files = [
-    ("walk", walk),
-    ("ferry", ferry),
-    ("carlisle", carlisle),
-    ("coast", coast),
-    ("impossible", impossible),
-    ("typo", "length 1:00\npause 5\nseed \u{1b}"),
-  ]
+  files = [("walk", walk), ("ferry", ferry), ("carlisle", carlisle), ("coast", coast)]
   scenarios.run(main, autostart: false, files: files.map(x => (x.0, x.1.bytes)), scene)
 }
 
@@ -59,153 +39,6 @@ test "plan prints just the report, whatever the sheet has in it" with scenarios 
   (name, text) = each(("ferry", ferry), ("carlisle", carlisle), ("coast", coast))
   with_tool(() => {
     expect run_command("plan {name}") == CommandResult { stdout: report.timetable(scene_of(text)) }
-  })
-}
-
-test "a sign that's too long to be read is refused by its words, and nothing is saved"
-    with scenarios {
-  words = "Carlisle by the old road over Shap Fell, which is closed to carts and cattle "
-    + "from Michaelmas until Lady Day"
-  with_tool(() => {
-    scenarios.write_file("song", "length 1:00\nsign 30 | {words}\n")
-    expect run_command("paint song out") == CommandResult {
-      exit_code: 1,
-      stderr: "scroll: line 2: the sign \"{words}\" (pace 30) is too long to be read on its board\n",
-    }
-
-    expect read_file("out/sky.svg") is none
-  })
-}
-
-test "a sign beyond the scroll's end is refused by its words, and nothing is saved" with scenarios {
-  command = each("plan song", "paint song .", "still song 0:01", "rehearse song 0:00 0:01 sky.svg")
-  with_tool(() => {
-    scenarios.write_file("song", coast.replace("sign 44", "sign 45"))
-    expect run_command(command) == CommandResult {
-      exit_code: 1,
-      stderr: "scroll: the sign \"Land's End\" (pace 45) is beyond the end: "
-        + "the scroll only reaches pace 44\n",
-    }
-
-    expect read_file("sky.svg") is none
-  })
-}
-
-test "two verses with one name are a mistake in the sheet" with scenarios {
-  with_tool(() => {
-    scenarios.write_file(
-      "twice",
-      "length 1:00\nverse 0:10 Chorus\nverse 0:25 Two\nverse 0:40 Chorus\n",
-    )
-    expect run_command("plan twice") == CommandResult {
-      exit_code: 1,
-      stderr: "scroll: the verse \"Chorus\" (0:40.00) has the same name as the verse \"Chorus\" (0:10.00)\n",
-    }
-  })
-}
-
-test "a sign with no words, a bad distance or too near a neighbor is a mistake in the sheet"
-    with scenarios {
-  (lines, message) = each(
-    ("sign 30 |", "line 2: the sign at pace 30 needs words after a |"),
-    ("sign 30 | \u{a0}", "line 2: the sign at pace 30 needs words after a |"),
-    ("sign 0:30 | Kendal", "line 2: \"0:30\" isn't a whole number of paces, up to 1000000"),
-    (
-      "sign 36 | Penrith\nsign 10 | Shap\nsign 30 | Kendal",
-      "the sign \"Penrith\" (pace 36) is fewer than 7 paces from the sign \"Kendal\" (pace 30)",
-    ),
-  )
-
-  with_tool(() => {
-    scenarios.write_file("song", "length 1:00\n{lines}\n")
-    expect run_command("plan song") == CommandResult { exit_code: 1, stderr: "scroll: {message}\n" }
-  })
-}
-
-test "a cue isn't lost in the comment before it, whichever ending that has" with scenarios {
-  text = "length 1:00\r\n# Verse one\rcue 0:10 20 near well Well | I drank\u{2028}"
-    + "cue 0:20 40 middle mill Mill | I ate\u{b}line 0:25 | I slept\u{c}# Verse two\u{2029}"
-    + "cue 0:30 60 far castle Keep\n# The end\u{85}pause 0:50 to 1:00\n"
-  timetable = """
-       time  pace  speed  what
-    0:00.00   0.0    0.0  start
-    0:10.00  20.0    2.0  Well (near well)
-    0:20.00  40.0    2.0  Mill (middle mill)
-    0:25.00  50.0    2.0  line: I slept
-    0:30.00  60.0    2.0  Keep (far castle)
-    0:50.00  99.4    0.0  pause until 1:00.00
-    1:00.00  99.4    0.0  end
-    The fastest cranking is 2.1 paces a second.
-
-    """
-
-  with_tool(() => {
-    scenarios.write_file("song", text)
-    expect run_command("plan song") == CommandResult { stdout: timetable }
-  })
-}
-
-test "a message's line number counts every kind of ending, and CR LF once" with scenarios {
-  text = "length 1:00\r\n# Verse one\r# Softly\u{2028}cue 0:10 20 near windmill Mill\n"
-  with_tool(() => {
-    scenarios.write_file("song", text)
-    refusal = run_command("plan song")
-    expect refusal.exit_code == 1 and refusal.stdout == ""
-    expect refusal.stderr.starts_with("scroll: line 4: there's no picture of \"windmill\"")
-  })
-}
-
-test "each way of failing has its message and its exit code" with scenarios {
-  with_tool(() => {
-    expect run_command("plan impossible")
-      == CommandResult { exit_code: 1, stderr: impossible_report }
-    expect run_command("plan typo") == CommandResult {
-      exit_code: 1,
-      stderr: "scroll: line 2: expected pause TIME to TIME\n"
-        + "scroll: line 3: the seed has to be a whole number\n",
-    }
-
-    expect run_command("plan x")
-      == CommandResult { exit_code: 2, stderr: "scroll: \"x\": no such file or folder\n" }
-    expect run_command("plan").exit_code == 2
-    expect run_command("--help").stdout.contains("usage")
-  })
-}
-
-test "a landmark that another would cover is named" with scenarios {
-  with_tool(() => {
-    scenarios.write_file("crowded", "length 0:20\ncue 0:10 20 far mill A\ncue 0:11 22 near oak B")
-    expect run_command("plan crowded") == CommandResult {
-      exit_code: 1,
-      stderr: "scroll: \"A\" (0:10.00, pace 20) would be covered by \"B\" (0:11.00, pace 22): "
-        + "move them further apart\n",
-    }
-  })
-}
-
-test "when two landmarks would cover a third, the first refusal names both" with scenarios {
-  cues = "cue 0:18 26 near church Church\ncue 0:20 30 far castle Keep\ncue 0:22 34 near mill Mill"
-  keep = "scroll: \"Keep\" (0:20.00, pace 30) would be covered by"
-  with_tool(() => {
-    scenarios.write_file("song", "length 1:00\n{cues}\n")
-    expect run_command("plan song") == CommandResult {
-      exit_code: 1,
-      stderr: "{keep} \"Church\" (0:18.00, pace 26): move them further apart\n"
-        + "{keep} \"Mill\" (0:22.00, pace 34): move them further apart\n",
-    }
-  })
-}
-
-test "a sign that would cover a landmark on its cue is refused, and both are named" with scenarios {
-  with_tool(() => {
-    scenarios.write_file("song", "length 0:20\ncue 0:10 20 middle inn The Crown\nsign 22 | Ale")
-    expect run_command("paint song .") == CommandResult {
-      exit_code: 1,
-      stderr: "scroll: \"The Crown\" (0:10.00, pace 20) would be covered by the sign \"Ale\" (pace 22): "
-        + "move them further apart\n",
-    }
-
-    expect read_file("sky.svg") is none
   })
 }
 
@@ -247,12 +80,8 @@ test "paint saves each picture under its own name, replaces old ones and leaves 
   })
 }
 
-test "paint saves nothing for a song that's refused, or over its own sheet" with scenarios {
+test "paint saves nothing over its own sheet, and needs a folder" with scenarios {
   with_tool(() => {
-    expect run_command("paint impossible out")
-      == CommandResult { exit_code: 1, stderr: impossible_report }
-    expect read_file("out/sky.svg") is none
-
     scenarios.write_file("strip-5-road.svg", walk)
     expect run_command("paint strip-5-road.svg .") == CommandResult {
       exit_code: 2,
@@ -260,7 +89,9 @@ test "paint saves nothing for a song that's refused, or over its own sheet" with
     }
 
     expect read_file("strip-5-road.svg") == walk and read_file("sky.svg") is none
-    expect run_command("paint walk typo").exit_code == 2
+
+    scenarios.write_file("notes", "not a folder")
+    expect run_command("paint walk notes").exit_code == 2
   })
 }
 
@@ -337,6 +168,70 @@ test "rehearse refuses a sheet for trouble outside the passage, before any wrong
     }
 
     expect read_file("out.svg") is none and read_file("back") == text
+  })
+}
+
+// Every command exits with 1, prints just these messages, and saves nothing.
+fn expect_refused(text: Str, messages: [Text]) {
+  stderr = messages.map(it => "scroll: {it}\n").join("")
+  with_tool(() => {
+    scenarios.write_file("song", text)
+    for command in [
+      "plan song",
+      "paint song .",
+      "paint song out",
+      "still song 0:10",
+      "rehearse song 0:00 0:01 sky.svg",
+    ] {
+      expect run_command(command) == CommandResult { exit_code: 1, stderr }
+      expect read_file("sky.svg") is none and read_file("out/sky.svg") is none
+    }
+  })
+}
+
+test "a sheet with mistakes is refused" with scenarios {
+  expect_refused("length 1:00\npause 5\nseed \u{1b}", [
+    "line 2: expected pause TIME to TIME",
+    "line 3: the seed has to be a whole number",
+  ])
+}
+
+test "a song that can't be cranked is refused" with scenarios {
+  cues =
+    "cue 0:05 10 near oak The oak\ncue 0:10 5 far mill The mill\ncue 0:15 500 far ship The ship"
+  oak = "\"The oak\" (0:05.00, pace 10)"
+  expect_refused("length 0:20\n{cues}", [
+    "\"The mill\" (0:10.00, pace 5) needs backward travel from {oak}",
+    "\"The ship\" (0:15.00, pace 500) needs too much speed: from {oak}, "
+      + "at up to 6 paces a second, the scroll only reaches pace 70 by then",
+  ])
+}
+
+test "a sign beyond the scroll's end is refused" with scenarios {
+  expect_refused(coast.replace("sign 44", "sign 45"), [
+    "the sign \"Land's End\" (pace 45) is beyond the end: the scroll only reaches pace 44",
+  ])
+}
+
+test "a landmark that another would cover is refused" with scenarios {
+  expect_refused("length 0:20\ncue 0:10 20 far mill A\ncue 0:11 22 near oak B", [
+    "\"A\" (0:10.00, pace 20) would be covered by \"B\" (0:11.00, pace 22): move them further apart",
+  ])
+}
+
+test "a landmark that a sign would cover is refused" with scenarios {
+  expect_refused("length 0:20\ncue 0:10 20 middle inn The Crown\nsign 22 | Ale", [
+    "\"The Crown\" (0:10.00, pace 20) would be covered by the sign \"Ale\" (pace 22): "
+      + "move them further apart",
+  ])
+}
+
+test "a missing sheet exits with 2, and --help prints the usage" with scenarios {
+  with_tool(() => {
+    expect run_command("plan x")
+      == CommandResult { exit_code: 2, stderr: "scroll: \"x\": no such file or folder\n" }
+    expect run_command("plan").exit_code == 2
+    expect run_command("--help").stdout.contains("usage")
   })
 }
 

@@ -1,5 +1,6 @@
 import random
-import ./samples { carlisle, ferry, odd_sheet }
+import ./report
+import ./samples { carlisle, ferry, odd_sheet, scene_of }
 
 fn mistakes_in(text: Str) -> List<Text> {
   _ = read(text) catch e { return e.messages }
@@ -119,6 +120,32 @@ fn plain_sheet(edit rng: random.Rng) -> Text {
   lines.join("\n")
 }
 
+test "a cue isn't lost in the comment before it, whichever ending that has" {
+  text = "length 1:00\r\n# Verse one\rcue 0:10 20 near well Well | I drank\u{2028}"
+    + "cue 0:20 40 middle mill Mill | I ate\u{b}line 0:25 | I slept\u{c}# Verse two\u{2029}"
+    + "cue 0:30 60 far castle Keep\n# The end\u{85}pause 0:50 to 1:00\n"
+  timetable = """
+       time  pace  speed  what
+    0:00.00   0.0    0.0  start
+    0:10.00  20.0    2.0  Well (near well)
+    0:20.00  40.0    2.0  Mill (middle mill)
+    0:25.00  50.0    2.0  line: I slept
+    0:30.00  60.0    2.0  Keep (far castle)
+    0:50.00  99.4    0.0  pause until 1:00.00
+    1:00.00  99.4    0.0  end
+    The fastest cranking is 2.1 paces a second.
+
+    """
+
+  expect report.timetable(scene_of(text)) == timetable
+}
+
+test "a message's line number counts every kind of ending, and CR LF once" {
+  messages =
+    mistakes_in("length 1:00\r\n# Verse one\r# Softly\u{2028}cue 0:10 20 near windmill Mill\n")
+  expect messages[0].starts_with("line 4: there's no picture of \"windmill\"")
+}
+
 const endings: List<Text> = ["\n", "\r\n", "\r", "\u{b}", "\u{c}", "\u{85}", "\u{2028}", "\u{2029}"]
 
 test "a sheet reads the same with any mix of line endings, down to its line numbers" (seed: Int) {
@@ -191,12 +218,38 @@ test "each verse is inside the song, with a name and a frame of its own" {
     ]
 }
 
+test "two verses with one name are a mistake, though another comes between them" {
+  expect mistakes_in("length 1:00\nverse 0:10 Chorus\nverse 0:25 Two\nverse 0:40 Chorus\n")
+    == ["the verse \"Chorus\" (0:40.00) has the same name as the verse \"Chorus\" (0:10.00)"]
+}
+
+test "a sign with no words, a bad distance or too near a neighbor is a mistake" {
+  (lines, message) = each(
+    ("sign 30 |", "line 2: the sign at pace 30 needs words after a |"),
+    ("sign 30 | \u{a0}", "line 2: the sign at pace 30 needs words after a |"),
+    ("sign 0:30 | Kendal", "line 2: \"0:30\" isn't a whole number of paces, up to 1000000"),
+    (
+      "sign 36 | Penrith\nsign 10 | Shap\nsign 30 | Kendal",
+      "the sign \"Penrith\" (pace 36) is fewer than 7 paces from the sign \"Kendal\" (pace 30)",
+    ),
+  )
+
+  expect mistakes_in("length 1:00\n{lines}\n") == [message]
+}
+
 test "signs are at least seven paces apart, in whatever order they're listed" {
   expect mistakes_in("length 1:00\nsign 14 | A\nsign 0 | A\nsign 7 | B").is_empty()
   expect mistakes_in("length 1:00\nsign 9 | A\nsign 15 | C\nsign 9 | B") == [
     "the sign \"B\" (pace 9) is fewer than 7 paces from the sign \"A\" (pace 9)",
     "the sign \"C\" (pace 15) is fewer than 7 paces from the sign \"B\" (pace 9)",
   ]
+}
+
+test "a sign that's too long to be read is refused by its words" {
+  words = "Carlisle by the old road over Shap Fell, which is closed to carts and cattle "
+    + "from Michaelmas until Lady Day"
+  expect mistakes_in("length 1:00\nsign 30 | {words}\n")
+    == ["line 2: the sign \"{words}\" (pace 30) is too long to be read on its board"]
 }
 
 test "a sign holds the letters that README.md says, and one more is too long" {
