@@ -1,3 +1,4 @@
+import ./samples { landmark_layers }
 import ./sheet
 import ./song { Sight }
 
@@ -8,7 +9,7 @@ test "a landmark's place depends on its layer's gear" {
 }
 
 test "a landmark has the picture that its cue names" {
-  (sight, layer) = (each(Sight.all), each("far", "middle", "near"))
+  (sight, layer) = (each(Sight.all), each(landmark_layers))
   landmark = sheet.read("length 0:01\ncue 0:00 0 {layer} {sight.name} A").landmarks[0]
   expect place(landmark).piece.figure == sights.draw(sight)
 }

@@ -83,7 +83,7 @@ test "a line that has the title's words is prompted, though the title isn't" {
   expect read_bands(player, 69_000) == (["T"], ["1:05"])
 }
 
-// The expected words are worked out frame by frame from the ticket, with none of the code's help.
+// The expected words are worked out frame by frame from the sheet, with none of the code's help.
 test "on every frame of any passage, the caption and the prompter are as the sheet says" (
   seed: Int,
 ) {

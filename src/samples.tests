@@ -1,9 +1,13 @@
-// Songs for the tests of the pictures.
+// Songs that several modules' tests share.
 import random
 import ./scene { Scene }
 import ./sheet
 import ./song { Sight }
 import ./timing
+
+// As a sheet spells them.
+pub const countries: List<Text> = ["meadow", "forest", "town", "shore"]
+pub const landmark_layers: List<Text> = ["far", "middle", "near"]
 
 pub fn scene_of(text: Str) -> Scene { scene.compose(sheet.read(text)) }
 
@@ -66,7 +70,7 @@ pub fn random_scene(seed: Int) -> Scene {
   text.add("forest 0 to 30\ntown 30 to 50\nshore 60 to 75\n")
   for cue in 1..=4 {
     paces += rng.between(13, 20)
-    layer = ["far", "middle", "near"][rng.below(3)]
+    layer = landmark_layers[rng.below(landmark_layers.size)]
     sight = Sight.all[rng.below(Sight.all.size)]
     text.add("cue {timing.clock(cue * 170 + rng.below(9))} {paces} {layer} {sight.name} L{cue}\n")
   }
@@ -91,7 +95,7 @@ pub fn odd_sheet(edit rng: random.Rng) -> Text {
   length = [1, 2, 60, 300][rng.below(4)]
   var text = "length {timing.clock(length)}\nseed {rng.below(99)}\ntop-speed {rng.between(1, 20)}\n"
   for cue in 0..rng.below(3) {
-    layer = ["far", "middle", "near"][rng.below(3)]
+    layer = landmark_layers[rng.below(landmark_layers.size)]
     sight = Sight.all[rng.below(Sight.all.size)].name
     text.add(
       "cue {timing.clock(length * rng.below(4) / 3)} {rng.below(3) * 6} {layer} {sight} A{cue}\n"
@@ -105,7 +109,7 @@ pub fn odd_sheet(edit rng: random.Rng) -> Text {
   var paces = rng.below(2)
   for _ in 0..rng.below(5) {
     to = paces + [1, 11, 60, 900][rng.below(4)]
-    text.add("{["meadow", "forest", "town", "shore"][rng.below(4)]} {paces} to {to}\n")
+    text.add("{countries[rng.below(countries.size)]} {paces} to {to}\n")
     paces = to
   }
 

@@ -1,10 +1,8 @@
 import ./figure
-import ./samples
-import ./scene
-import ./sheet
+import ./samples { random_scene, scene_of }
 
 fn middle_props(country: Str, seed: Int) -> List<Piece> {
-  landscape = scene.compose(sheet.read("length 0:10\nseed {seed}\n{country} 0 to 500"))
+  landscape = scene_of("length 0:10\nseed {seed}\n{country} 0 to 500")
   landscape.scenery.filter(piece => piece.layer is :middle)
 }
 
@@ -23,7 +21,7 @@ fn starts_with(piece: Piece, paint: figure.Paint) -> Bool {
 
 test "trees fill the forest and houses the town, and no house stands anywhere else" {
   stretches = "forest 20 to 60\ntown 60 to 100\nshore 140 to 180"
-  landscape = scene.compose(sheet.read("length 1:40\nseed {each(0..4)}\n{stretches}"))
+  landscape = scene_of("length 1:40\nseed {each(0..4)}\n{stretches}")
   for layer in [Layer.far, :middle, :near] {
     own = landscape.scenery.filter(it => it.layer == layer)
     forest = own.filter(it => 20 * layer.gear <= it.x - 480 < 60 * layer.gear)
@@ -36,7 +34,7 @@ test "trees fill the forest and houses the town, and no house stands anywhere el
 }
 
 test "props are painted from the back to the front, and only the sky's are in the air" {
-  landscape = samples.random_scene(each(0..4))
+  landscape = random_scene(each(0..4))
   for ground in landscape.grounds[1..] {
     own = landscape.scenery.filter(it => it.layer == ground.layer)
     expect own.map(it => it.y).is_sorted()

@@ -1,16 +1,17 @@
 // These tests play the SVG in a viewer, and check the rules on what it shows.
 import random
-import ./samples { odd_sheet, parade, random_scene, random_words, scene_of }
+import ./pictures { frame_millis, open_animation, open_strip, still_shapes }
+import ./samples {
+  countries, landmark_layers, odd_sheet, parade, random_scene, random_words, scene_of,
+}
 import ./scene
 import ./sheet
 import ./song { Landmark }
-import ./strips
 import ./viewer { Shape, are_alike, are_equal, box_of }
 
-const frame_millis = 40
-
-// Rules 1 and 2, for the picture on a landmark's cue. Whatever is painted after it counts as cover,
-// be it a prop, a hill, the sea, the walker or a caption's band. So does a prop on its own strip.
+// In the picture on its cue, the landmark is centered and nothing covers it. Whatever is painted
+// after it counts, be it a prop, a hill, the sea, the walker or a caption's band. So does a prop on
+// its own strip.
 fn expect_in_full_view(shapes: [Shape], landmark: Landmark) {
   first = shapes.find_where(it => it.title == landmark.name) else panic("a landmark is missing")
   own = shapes.filter(it => it.title == landmark.name)
@@ -26,14 +27,14 @@ fn expect_in_full_view(shapes: [Shape], landmark: Landmark) {
 }
 
 test "the still of a cue has its landmark in full view, in any country" {
-  country = each("meadow", "forest", "town", "shore")
-  cue = "cue 0:05 10 {each("far", "middle", "near")} {each("church", "ship")} A"
+  country = each(countries)
+  cue = "cue 0:05 10 {each(landmark_layers)} {each("church", "ship")} A"
   landscape = scene_of("length 0:06\n{country} 0 to 99\n{cue}")
-  expect_in_full_view(viewer.open(still(landscape, 125)).shapes(), landscape.song.landmarks[0])
+  expect_in_full_view(still_shapes(landscape, 125), landscape.song.landmarks[0])
 }
 
 fn expect_each_cue_in_full_view(landscape: Scene) {
-  player = viewer.open(animation(landscape))
+  player = open_animation(landscape)
   for landmark in landscape.song.landmarks {
     expect_in_full_view(player.shapes(landmark.frame * frame_millis), landmark)
   }
@@ -42,18 +43,18 @@ fn expect_each_cue_in_full_view(landscape: Scene) {
 test "on its cue, each landmark is centered with nothing in front of it" {
   landscape = random_scene(each(0..12))
   expect_each_cue_in_full_view(landscape)
-  props = viewer.open(animation(landscape)).shapes().filter(it => it.is_flipped())
+  props = open_animation(landscape).shapes().filter(it => it.is_flipped())
   expect Layer.all.all(layer => props.count(it => it.group == layer.name) > 20)
 }
 
 test "that holds for every picture, on every layer and in every country" {
-  country = each("meadow", "forest", "town", "shore")
-  expect_each_cue_in_full_view(parade(each("far", "middle", "near"), country))
+  country = each(countries)
+  expect_each_cue_in_full_view(parade(each(landmark_layers), country))
 }
 
 // How far each layer's land has slid on each frame, until a second after the song has ended.
 fn watch_layers(landscape: Scene) -> List<List<F64>> {
-  var player = viewer.open(animation(landscape))
+  var player = open_animation(landscape)
   player.remove_all_but_land()
   expect player.shapes().map(it => it.group).join(" ") == "peaks far middle near road verge"
   List.filled_by(landscape.song.length + 26, frame => {
@@ -87,10 +88,9 @@ test "on every frame, each layer is where its gear and the crank put it" {
 
 test "the animation shows each frame's still at its time, and stays on the last" {
   landscape = random_scene(2)
-  player = viewer.open(animation(landscape))
+  player = open_animation(landscape)
   for frame in [0, 7, 290, landscape.song.landmarks[2].frame, 748, 750, 751, 9000] {
-    picture = viewer.open(still(landscape, min(frame, 750)))
-    expect are_alike(player.shapes(frame * frame_millis), picture.shapes())
+    expect are_alike(player.shapes(frame * frame_millis), still_shapes(landscape, min(frame, 750)))
   }
 }
 
@@ -101,11 +101,11 @@ test "a viewer that can't animate shows the first frame's landscape" {
     lifeless.add(if index == 0 { part } else { part.cut('>').1 else "" })
   }
 
-  expect are_alike(viewer.open(lifeless).shapes(), viewer.open(still(landscape, 0)).shapes())
+  expect are_alike(viewer.open(lifeless).shapes(), still_shapes(landscape, 0))
 }
 
 test "the walker keeps to the middle of the track, below every landmark, and swings her legs" {
-  player = viewer.open(animation(random_scene(0)))
+  player = open_animation(random_scene(0))
   var strides = List<F64>()
   for frame in 250..=290 {
     shapes = player.shapes(frame * frame_millis)
@@ -128,7 +128,7 @@ test "the walker keeps to the middle of the track, below every landmark, and swi
 }
 
 test "the sky and the land fill the window from the first frame to the last, and keep inside it" {
-  shapes = viewer.open(animation(random_scene(4))).shapes(each(0, 30_000))
+  shapes = open_animation(random_scene(4)).shapes(each(0, 30_000))
   window = viewer.Box { left: 0.0, right: 960.0, top: 0.0, bottom: 540.0 }
   expect shapes[0].fill == "url(#sky)" and shapes[0].box() == window
   expect shapes.all(it => it.group == "" or it.clip == window)
@@ -138,7 +138,7 @@ test "the sky and the land fill the window from the first frame to the last, and
 
 test "each caption lasts until the next, and cues on one frame share theirs" {
   cues = "cue 0:05 9 far mill A | Hey\ncue 0:05 9 near well B\ncue 0:12.4 25 far oak C"
-  player = viewer.open(animation(scene_of("title T\nlength 0:20\n{cues}")))
+  player = open_animation(scene_of("title T\nlength 0:20\n{cues}"))
   captions = [0, 4999, 5000, 12_399, 12_400, 999_999].map(now => {
     // Nothing is painted over a caption, and it's in the band below the window.
     shapes = player.shapes(now)
@@ -153,7 +153,7 @@ test "each caption lasts until the next, and cues on one frame share theirs" {
 test "a line is a caption, and on a cue's frame it follows the cue, in the sheet's order" {
   lines = "line 0:05 | Z\nline 0:09 | Last\nline 0:05 | Y\nline 0:02 | First"
   landscape = scene_of("title T\nlength 0:09\n{lines}\ncue 0:05 9 far mill A")
-  player = viewer.open(animation(landscape))
+  player = open_animation(landscape)
   for (frame, words) in [
     (49, "T"),
     (50, "First"),
@@ -163,22 +163,22 @@ test "a line is a caption, and on a cue's frame it follows the cue, in the sheet
     (225, "Last"),
   ] {
     expect viewer.words_in(player.shapes(frame * frame_millis)) == [words]
-    expect viewer.words_in(viewer.open(still(landscape, frame)).shapes()) == [words]
+    expect viewer.words_in(still_shapes(landscape, frame)) == [words]
   }
 }
 
 test "a cue on the first frame takes the title's place" {
   landscape = scene_of("title T\nlength 0:01\ncue 0:00 0 far oak A")
   expect animation(landscape).count("<text") == 1
-  expect viewer.open(animation(landscape)).shapes().last()?.words == "A"
+  expect open_animation(landscape).shapes().last()?.words == "A"
 }
 
 test "a count-in holds the first frame under the title and the seconds left, and then plays" {
   text = "title T\nlength 0:02\ncue 0:00 0 far oak A\nline 0:01 | B"
   plain = scene_of(text)
   counted = scene_of("{text}\ncount-in 2")
-  player = viewer.open(animation(counted))
-  opening = viewer.open(still(plain, 0)).shapes().filter(it => it.words.is_empty())
+  player = open_animation(counted)
+  opening = still_shapes(plain, 0).filter(it => it.words.is_empty())
   for (now, count) in [(0, "2"), (999, "2"), (1000, "1"), (1999, "1")] {
     shapes = player.shapes(now)
     expect viewer.words_in(shapes) == ["T", count]
@@ -196,7 +196,7 @@ test "any title and its count are inside the band, and clear of each other" (see
   var rng = random.new(seed)
   landscape = scene_of("title {random_words(edit rng, 24)}\nlength 0:01\ncount-in 30")
   [band, title, count] =
-    viewer.open(animation(landscape)).shapes().last_items(3) else panic("a picture has shapes")
+    open_animation(landscape).shapes().last_items(3) else panic("a picture has shapes")
   expect count.words == "30" and count.font_size >= 24.0
   expect title.words_box().within(count.words_box()).is_empty()
   for it in [title, count] {
@@ -219,7 +219,7 @@ test "a caption can be read: it's centered on a band of its own, and shrinks if 
 test "a line in Japanese, whose letters are as wide as they're high, fits in the window" {
   words =
     "夕焼け小焼けで日が暮れて山のお寺の鐘が鳴るお手々つないでみな帰ろうからすと一緒に帰りましょう"
-  shapes = viewer.open(still(scene_of("length 0:01\ncue 0:00 0 far oak A | {words}"), 0)).shapes()
+  shapes = still_shapes(scene_of("length 0:01\ncue 0:00 0 far oak A | {words}"), 0)
   expect shapes[shapes.size - 1].font_size * F64(words.char_count()) <= 960.0
 }
 
@@ -227,7 +227,7 @@ test "any caption is inside its band, and is only shrunk if it takes much of it"
   var rng = random.new(seed)
   lines = List.filled_by(3, _ => random_words(edit rng, 24))
   cues = "cue 0:01 0 far mill A | {lines[1]}\ncue 0:01 0 near well {lines[2]}"
-  player = viewer.open(animation(scene_of("title {lines[0]}\nlength 0:01\n{cues}")))
+  player = open_animation(scene_of("title {lines[0]}\nlength 0:01\n{cues}"))
   for now in [0, 1000] {
     [band, caption] = player.shapes(now).last_items(2) else panic("a picture has shapes")
     box = caption.words_box()
@@ -239,14 +239,14 @@ test "any caption is inside its band, and is only shrunk if it takes much of it"
 test "an odd song is painted or refused, with no panic" {
   var rng = random.new(each(0..8)), painted = 0
   for _ in 0..25 {
-    song = sheet.read(odd_sheet(edit rng))
+    song = sheet.read(odd_sheet(edit rng))  // It may be refused, but never for a mistake.
     landscape = scene.compose(song) catch _ { continue }
     expect_each_cue_in_full_view(landscape)
     expect_layers_follow_crank(landscape)
-    ending = viewer.open(animation(landscape)).shapes(song.length * frame_millis)
-    expect are_alike(ending, viewer.open(still(landscape, song.length)).shapes())
+    ending = open_animation(landscape).shapes(song.length * frame_millis)
+    expect are_alike(ending, still_shapes(landscape, song.length))
     for ground in landscape.grounds {
-      expect viewer.open(strips.strip(landscape, ground)).page().right >= 960.0
+      expect open_strip(landscape, ground.layer).page().right >= 960.0
     }
 
     painted += 1
@@ -261,7 +261,7 @@ test "on every frame, a rehearsal's window shows what the performance does at th
   // One count-in starts before the song, and the other plays into a pause. Both end in mid-roll.
   (from, to) = each((10, 30), (95, 112))
   landscape = scene_of("length 0:05\ncount-in 1\npause 0:03 to 0:03.6\ncue 0:02 3 near well A")
-  stage = viewer.open(animation(landscape))
+  stage = open_animation(landscape)
   player = viewer.open(rehearsal(landscape, Playback { count_in: 1, from, to }))
   for step in 0..25 + to - from + 4 {
     frame = (from - 25 + step).clamp(0, to)
@@ -311,9 +311,9 @@ test "the longest song's time and count fit beside a prompt" {
 
 // A sign's board is 180 pixels wide, and fills the rows from 328 to 372. The road's gear is 30.
 test "a sign is refused just where its board would meet a landmark on its cue" {
-  cue = "cue 0:02 10 {each("far", "middle", "near")} {each(song.Sight.all).name} A"
+  cue = "cue 0:02 10 {each(landmark_layers)} {each(song.Sight.all).name} A"
   text = "length 0:05\ntop-speed 20\n{cue}"
-  shapes = viewer.open(still(scene_of(text), 50)).shapes()
+  shapes = still_shapes(scene_of(text), 50)
   box = box_of(shapes.filter(it => it.title == "A"))
   for paces in 2..=18 {
     middle = F64(480 + 30 * (paces - 10))
@@ -329,7 +329,7 @@ test "a sign is refused just where its board would meet a landmark on its cue" {
 
     expect is_clear
     if paces is 5 | 10 | 16 {
-      expect_in_full_view(viewer.open(still(landscape, 50)).shapes(), landscape.song.landmarks[0])
+      expect_in_full_view(still_shapes(landscape, 50), landscape.song.landmarks[0])
     }
   }
 }

@@ -1,7 +1,8 @@
 // These tests look at the signs in the viewer.
 import random
+import ./pictures { frame_millis, open_animation, open_strip, still_shapes }
 import ./playback { Playback }
-import ./samples { carlisle, random_words, scene_of }
+import ./samples { carlisle, countries, random_words, scene_of }
 import ./sheet
 import ./show
 import ./strips
@@ -39,20 +40,20 @@ const journey = """
 test "at its distance a sign is in the middle of every picture, and at that place on the strip" {
   (words, frame) = each(("Home", 0), ("Ale & <beds>", 75), ("Land's End", 150))
   landscape = scene_of(journey)
-  picture = viewer.open(show.still(landscape, frame)).shapes()
+  picture = still_shapes(landscape, frame)
   expect_sign_at(picture, words, 480.0)
-  expect_sign_at(viewer.open(show.animation(landscape)).shapes(1000 + frame * 40), words, 480.0)
+  expect_sign_at(open_animation(landscape).shapes(1000 + frame * frame_millis), words, 480.0)
 
   passage = Playback { count_in: 2, from: frame, to: 150 }
   expect_sign_at(viewer.open(show.rehearsal(landscape, passage)).shapes(2000), words, 480.0)
 
   land = picture.first_where(it => it.group == "road") else panic("there's no road")
-  paper = viewer.open(strips.strip(landscape, landscape.grounds[Int(Layer.road)]))
+  paper = open_strip(landscape, :road)
   expect_sign_at(paper.shapes(), words, 480.0 - land.matrix.e)
 }
 
 test "a sign that falls between two frames passes the middle as the timetable lists it" {
-  player = viewer.open(show.animation(scene_of(carlisle)))
+  player = open_animation(scene_of(carlisle))
   for (words, millis) in [("Gretna Green", 17_200), ("Carlisle 2 miles", 47_880)] {
     places =
       [millis - 40, millis].map(now => sign_in(player.shapes(3000 + now), words)[4].box().left)
@@ -61,9 +62,9 @@ test "a sign that falls between two frames passes the middle as the timetable li
 }
 
 test "a sign is over the road's scenery and behind the walker, who doesn't hide its words" {
-  country = each("meadow", "forest", "town", "shore")
+  country = each(countries)
   landscape = scene_of("length 0:01\n{country} 0 to 99\nsign 0 | Home")
-  shapes = viewer.open(show.still(landscape, 0)).shapes()
+  shapes = still_shapes(landscape, 0)
   own = sign_in(shapes, "Home")
   expect are_alike(shapes.filter(it => it.group == "road").last_items(5), own)
 
@@ -83,7 +84,7 @@ fn expect_uncovered(shapes: [Shape], words: Str) {
 
 test "a song that ends at rest by a sign doesn't end on a tree in front of it" {
   text = "length 0:30\nseed 13\nforest 0 to 60\nsign 40 | Carlisle\npause 0:20.68 to 0:30"
-  expect_uncovered(viewer.open(show.animation(scene_of(text))).shapes(25_000), "Carlisle")
+  expect_uncovered(open_animation(scene_of(text)).shapes(25_000), "Carlisle")
 }
 
 // Twelve seconds of forest, with two pauses. The cues hold the crank at the first and last signs.
@@ -102,11 +103,11 @@ fn forest_walk(edit rng: random.Rng) -> Text {
 test "no sign is covered at its distance, in a pause, or on the first frame or the last" {
   var rng = random.new(each(0..30))
   landscape = scene_of(forest_walk(edit rng))
-  player = viewer.open(show.animation(landscape))
+  player = open_animation(landscape)
   expect_uncovered(player.shapes(2000), "A")
   expect_uncovered(player.shapes(10_000), "C")
   for frame in landscape.song.pauses.flat_map(it => [it.from, it.to]) + [0, 300] {
-    shapes = player.shapes(frame * 40)
+    shapes = player.shapes(frame * frame_millis)
     for words in ["A", "B", "C"] { expect_uncovered(shapes, words) }
   }
 }
@@ -147,7 +148,7 @@ test "signs clear just what would meet a board in the window at those moments, a
 
 // The board, its pale ground and each row of words, for a sheet's only sign.
 fn lettered(words: Str) -> List<Shape> {
-  shapes = viewer.open(show.still(scene_of("length 0:01\nsign 0 | {words}"), 0)).shapes()
+  shapes = still_shapes(scene_of("length 0:01\nsign 0 | {words}"), 0)
   road = shapes.filter(it => it.group == "road")
   road[road.size - viewer.words_in(road).size - 2..]
 }

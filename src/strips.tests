@@ -1,5 +1,6 @@
 // These tests hold each strip against the animation, as someone who builds the real scroll would.
 import random
+import ./pictures { frame_millis, open_animation, open_strip, still_shapes }
 import ./samples { random_scene, random_words, scene_of }
 import ./show
 import ./viewer { Box, Matrix, Shape, are_alike, are_equal, have_contrast }
@@ -25,16 +26,16 @@ test "the sky is the animation's" {
 
   sky = viewer.open(backdrop(landscape))
   expect sky.page() == Box { left: 0.0, right: 960.0, top: 0.0, bottom: 540.0 }
-  expect are_alike(sky.shapes(), viewer.open(show.still(landscape, 0)).shapes()[..3])
+  expect are_alike(sky.shapes(), still_shapes(landscape, 0)[..3])
 }
 
 test "a strip that's wound past the window shows its layer, and is just long enough" {
   landscape = random_scene(each(0..3))
-  ending = viewer.open(show.animation(landscape)).shapes(30_000)
+  ending = open_animation(landscape).shapes(30_000)
   for ground in landscape.grounds {
     seen = ending.filter(it => it.group == ground.layer.name)
     slide = -seen[0].matrix.e
-    paper = viewer.open(strip(landscape, ground))
+    paper = open_strip(landscape, ground.layer)
     expect paper.page().right == (slide + 960.0).ceil() and paper.page().bottom == 596.0
 
     shapes = paper.shapes()
@@ -73,16 +74,16 @@ table labels_on(layer: layers.Layer) -> Str {
 
 test "each timing mark is at the place that's in the middle of the window at its time" {
   landscape = scene_of(ballad)
-  player = viewer.open(show.animation(landscape))
+  player = open_animation(landscape)
   for ground in landscape.grounds {
-    shapes = viewer.open(strip(landscape, ground)).shapes()
+    shapes = open_strip(landscape, ground.layer).shapes()
     labels = shapes.map(it => it.words).filter(it => not it.is_empty())
     expect labels.join("|") == "0:00.00 start|{labels_on(ground.layer)}0:30.00 end"
 
     for index, label in shapes {
       if label.words.is_empty() { continue }
       frame = timing.parse(label.words.cut(' ').0) else panic("a label starts with its time")
-      land = player.shapes(frame * 40).filter(it => it.group == ground.layer.name)[0]
+      land = player.shapes(frame * frame_millis).filter(it => it.group == ground.layer.name)[0]
       line = shapes[index - 1].box()
       expect line.left == line.right and are_equal(line.left + land.matrix.e, 480.0)
       expect line.top == 540.0 and line.bottom == label.box().bottom >= 552.0
@@ -96,7 +97,7 @@ test "each timing mark is at the place that's in the middle of the window at its
 
 test "the labels of a cue, a pause and the start or the end don't print over each other" {
   landscape = scene_of("length 0:10\ncue 0:00 0 near oak Oak\npause 0:00 to 0:02")
-  shapes = viewer.open(strip(landscape, landscape.grounds[Int(layers.Layer.road)])).shapes()
+  shapes = open_strip(landscape, :road).shapes()
   rows = shapes.filter(it => it.words.starts_with("0:00.00")).map(it => it.box().bottom)
   expect rows.sorted_by(it => it) == [556.0, 572.0, 588.0]
 }
@@ -104,7 +105,7 @@ test "the labels of a cue, a pause and the start or the end don't print over eac
 test "the labels of two far landmarks that are ten paces apart don't print over each other" {
   cues = "cue 0:05 10 far stones The Grey Wives\ncue 0:10 20 far mill The mill"
   landscape = scene_of("length 0:20\n{cues}")
-  shapes = viewer.open(strip(landscape, landscape.grounds[Int(layers.Layer.far)])).shapes()
+  shapes = open_strip(landscape, :far).shapes()
   [stones, mill] = shapes.filter(it => it.words.contains("The"))[..] else panic("expected two")
   expect stones.words_box().within(mill.words_box()).is_empty()
 }
@@ -138,7 +139,7 @@ test "however crowded the margin, every label is whole and has room of its own" 
   landscape = scene_of(crowded_sheet(edit rng))
   song = landscape.song
   for ground in landscape.grounds {
-    paper = viewer.open(strip(landscape, ground))
+    paper = open_strip(landscape, ground.layer)
     shapes = paper.shapes()
     margin = Box { ..paper.page(), top: 540.0 }
     expect shapes.any(it => it.fill == "#fff" and it.box() == margin)

@@ -1,5 +1,5 @@
 // The claims are about the scene. These tests show that a layer's SVG has just what's in it.
-import ./samples { parade, random_scene, scene_of }
+import ./samples { countries, landmark_layers, parade, random_scene, scene_of }
 import ./viewer { Point, are_equal }
 
 fn view(scene: Scene, ground: Ground) -> List<viewer.Shape> {
@@ -71,7 +71,7 @@ fn footing_at(shapes: [viewer.Shape], x: Int, y: Int) -> Footing {
 }
 
 test "a ship or a bridge is in the water and the rest are on land, in a meadow or at sea" {
-  scene = parade(each("far", "middle", "near"), each("meadow", "shore"))
+  scene = parade(each(landmark_layers), each("meadow", "shore"))
   shapes = view(scene, scene.grounds[Int(scene.marks[0].piece.layer)])
   for mark in scene.marks {
     wanted: Footing = if mark.landmark.sight is :ship | :bridge { :water } else { :land }
@@ -107,7 +107,7 @@ test "a beach lines each side of a bay, from just below the waterline" {
 
 // The far layer is the haziest, and its landmarks keep 86% of their color.
 test "the haze never washes a landmark out" {
-  scene = parade(each("far", "middle", "near"), "meadow")
+  scene = parade(each(landmark_layers), "meadow")
   shapes = view(scene, scene.grounds[Int(scene.marks[0].piece.layer)]).filter(it => it.title != "")
   for index, shape in scene.marks.flat_map(it => it.piece.figure.shapes) {
     rgb = match shape {
@@ -128,7 +128,6 @@ fn roadside_color(stretches: Str, paces: Int) -> Text {
 }
 
 test "each country has its own color by the road, from the start of its stretch to the end" {
-  countries = ["meadow", "forest", "town", "shore"]
   colors = countries.map(country => roadside_color("{country} 0 to 999", 0))
   expect Set.of(colors).size == 4
 
