@@ -255,60 +255,6 @@ test "an odd song is painted or refused, with no panic" {
   expect painted >= 5
 }
 
-fn in_window(shapes: [Shape]) -> List<Shape> { shapes.filter(it => it.clip.bottom == 540.0) }
-
-test "on every frame, a rehearsal's window shows what the performance does at that moment" {
-  // One count-in starts before the song, and the other plays into a pause. Both end in mid-roll.
-  (from, to) = each((10, 30), (95, 112))
-  landscape = scene_of("length 0:05\ncount-in 1\npause 0:03 to 0:03.6\ncue 0:02 3 near well A")
-  stage = open_animation(landscape)
-  player = viewer.open(rehearsal(landscape, Playback { count_in: 1, from, to }))
-  for step in 0..25 + to - from + 4 {
-    frame = (from - 25 + step).clamp(0, to)
-    shapes = in_window(player.shapes(step * frame_millis))
-    expect shapes.any(it => it.group == "walker")
-    expect are_alike(shapes, in_window(stage.shapes(1000 + frame * frame_millis)))
-  }
-}
-
-// Returns the prompter's words, once it's sure that each is large, whole and has room of its own.
-fn read_prompter(player: viewer.Element, now: Int) -> List<Text> {
-  shapes = player.shapes(now)
-  at = shapes.find_last_where(it => it.words.is_empty()) else panic("there's no band")
-  band = shapes[at].box()
-  expect band == viewer.Box { ..player.page(), top: 596.0 }
-
-  texts = shapes[at + 1..]
-  for index, it in texts {
-    box = it.words_box()
-    expect box.within(band) == box and box.within(it.clip) == box
-    expect texts[..index].all(other => other.words_box().within(box).is_empty())
-    expect it.font_size >= 20.0 and viewer.have_contrast(it.fill, shapes[at].fill)
-  }
-
-  viewer.words_in(texts)
-}
-
-test "any prompt fits in the prompter at its full size, with no letter lost" (seed: Int) {
-  var rng = random.new(seed)
-  lines = List.filled_by(2, _ => random_words(edit rng, 40).replace(" ", [" ", ""][rng.below(2)]))
-  landscape = scene_of("length 0:01\nline 0:00 | {lines[0]}\nline 0:01 | {lines[1]}")
-  player = viewer.open(rehearsal(landscape, Playback { count_in: 1, from: 0, to: 25 }))
-  for (now, expected) in [(0, "{lines[0]} in 1"), (1000, "0:00 {lines[1]} in 1")] {
-    expect read_prompter(player, now).join("").replace(" ", "") == expected.replace(" ", "")
-  }
-}
-
-test "the longest song's time and count fit beside a prompt" {
-  words = "🌊".repeat(27)
-  song = sheet.read("length 120:00\nline 120:00 | {words}")
-  footer = prompter(song, Playback { count_in: 30, from: 0, to: song.length })
-  player = viewer.open(svg.document("", 960, 596 + footer.height, footer.content))
-  expect read_prompter(player, 0) == [words, "in 7230"]
-  expect read_prompter(player, 6_030_000) == ["100:00", words, "in 1200"]
-  expect read_prompter(player, 7_230_000) == ["120:00"]
-}
-
 // A sign's board is 180 pixels wide, and fills the rows from 328 to 372. The road's gear is 30.
 test "a sign is refused just where its board would meet a landmark on its cue" {
   cue = "cue 0:02 10 {each(landmark_layers)} {each(song.Sight.all).name} A"

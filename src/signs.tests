@@ -1,6 +1,6 @@
 // These tests look at the signs in the viewer.
 import random
-import ./pictures { frame_millis, open_animation, open_strip, still_shapes }
+import ./pictures { frame_millis, open_animation, open_rehearsal, open_strip, still_shapes }
 import ./playback { Playback }
 import ./samples { carlisle, countries, random_words, scene_of }
 import ./sheet
@@ -45,7 +45,7 @@ test "at its distance a sign is in the middle of every picture, and at that plac
   expect_sign_at(open_animation(landscape).shapes(1000 + frame * frame_millis), words, 480.0)
 
   passage = Playback { count_in: 2, from: frame, to: 150 }
-  expect_sign_at(viewer.open(show.rehearsal(landscape, passage)).shapes(2000), words, 480.0)
+  expect_sign_at(open_rehearsal(landscape, passage).shapes(2000), words, 480.0)
 
   land = picture.first_where(it => it.group == "road") else panic("there's no road")
   paper = open_strip(landscape, :road)
