@@ -1,11 +1,11 @@
-// Opens a scene's pictures in the viewer, for the tests that look at them.
+// Opens a scene's pictures in the viewer and finds things in them, for the tests that look at them.
 import ./layers { Layer }
 import ./playback { Playback }
 import ./scene { Scene }
 import ./show
 import ./strips
 import ./timing { Frame }
-import ./viewer { Element, Shape }
+import ./viewer { Element, Shape, words_in }
 
 pub const frame_millis = 40
 
@@ -21,4 +21,34 @@ pub fn open_rehearsal(landscape: Scene, passage: Playback) -> Element {
 
 pub fn open_strip(landscape: Scene, layer: Layer) -> Element {
   viewer.open(strips.strip(landscape, landscape.grounds[Int(layer)]))
+}
+
+pub data PaintedSign {
+  shapes: List<Shape>,  // all of it
+  board: Shape,
+  ground: Shape,          // the pale part of the board
+  rows: List<Shape>,      // its words
+  in_front: List<Shape>,  // all that's painted after it
+}
+
+// A sign is painted as two shapes for its post, then its board, its ground and each row of words.
+pub fn find_sign(shapes: [Shape], words: Str) -> PaintedSign {
+  var found = List<PaintedSign>(), at = 0
+  for run in shapes.chunks_by(it => it.words.is_empty()) {
+    end = at + run.size
+    if words_in(run).join(" ") == words {
+      found.push(PaintedSign {
+        shapes: shapes[at - 4..end],
+        board: shapes[at - 2],
+        ground: shapes[at - 1],
+        rows: run,
+        in_front: shapes[end..],
+      })
+    }
+
+    at = end
+  }
+
+  [only] = found[..] else panic("expected one sign of {words}, but found {found.size}")
+  only
 }

@@ -1,6 +1,8 @@
 // These tests look at the signs in the viewer.
 import random
-import ./pictures { frame_millis, open_animation, open_rehearsal, open_strip, still_shapes }
+import ./pictures {
+  PaintedSign, find_sign, frame_millis, open_animation, open_rehearsal, open_strip, still_shapes,
+}
 import ./playback { Playback }
 import ./samples { carlisle, countries, random_words, scene_of }
 import ./sheet
@@ -9,20 +11,13 @@ import ./strips
 import ./timing
 import ./viewer { Box, Shape, are_alike, are_equal, box_of }
 
-// A sign's four shapes come just before its words, and the last of them is the pale ground.
-fn sign_in(shapes: [Shape], words: Str) -> [Shape] {
-  expect shapes.count(it => it.words == words) == 1
-  at = shapes.find_where(it => it.words == words) else panic("a sign is missing")
-  shapes[at - 4..at + 1]
-}
-
 fn expect_sign_at(shapes: [Shape], words: Str, x: F64) {
-  own = sign_in(shapes, words)
-  box = box_of(own)
+  sign = find_sign(shapes, words)
+  box = box_of(sign.shapes)
   expect are_equal(box.left, x - 90.0) and are_equal(box.right, x + 90.0)
   expect box.top == 328.0 and box.bottom == 478.0
-  expect are_equal(own[4].box().left, x) and own[4].anchor == "middle"
-  expect own.all(it => it.opacity == 1.0 and it.clip.within(box) == box)
+  expect sign.rows[..] is [row] and are_equal(row.box().left, x) and row.anchor == "middle"
+  expect sign.shapes.all(it => it.opacity == 1.0 and it.clip.within(box) == box)
 }
 
 // The cues hold the crank at the signs: at the start, in mid-roll and at the end.
@@ -55,8 +50,10 @@ test "at its distance a sign is in the middle of every picture, and at that plac
 test "a sign that falls between two frames passes the middle as the timetable lists it" {
   player = open_animation(scene_of(carlisle))
   for (words, millis) in [("Gretna Green", 17_200), ("Carlisle 2 miles", 47_880)] {
-    places =
-      [millis - 40, millis].map(now => sign_in(player.shapes(3000 + now), words)[4].box().left)
+    places = [millis - frame_millis, millis].map(now => {
+      find_sign(player.shapes(3000 + now), words).rows[0].box().left
+    })
+
     expect places[0] > 480.0 >= places[1]
   }
 }
@@ -65,20 +62,19 @@ test "a sign is over the road's scenery and behind the walker, who doesn't hide 
   country = each(countries)
   landscape = scene_of("length 0:01\n{country} 0 to 99\nsign 0 | Home")
   shapes = still_shapes(landscape, 0)
-  own = sign_in(shapes, "Home")
-  expect are_alike(shapes.filter(it => it.group == "road").last_items(5), own)
+  sign = find_sign(shapes, "Home")
+  expect are_alike(shapes.filter(it => it.group == "road").last_items(5), sign.shapes)
 
   order = shapes.chunks_by(it => it.group).map(run => run[0].group)
   expect order.join(" ").trim() == "peaks far middle near road walker verge"
-  expect own[3].box().bottom < box_of(shapes.filter(it => it.group == "walker")).top
+  expect sign.ground.box().bottom < box_of(shapes.filter(it => it.group == "walker")).top
 }
 
 // Nothing that's painted after a sign meets the part of its board that's in the window.
 fn expect_uncovered(shapes: [Shape], words: Str) {
-  board = sign_in(shapes, words)[2]
-  in_view = board.box().within(board.clip)
-  in_front = shapes[shapes.find_where(it => it.words == words) else panic("a sign is missing")..]
-  expect in_front[1..].filter(it => not it.box().within(in_view).is_empty()).map(it => it.group)
+  sign = find_sign(shapes, words)
+  in_view = sign.board.box().within(sign.board.clip)
+  expect sign.in_front.filter(it => not it.box().within(in_view).is_empty()).map(it => it.group)
     == []
 }
 
@@ -146,15 +142,18 @@ test "signs clear just what would meet a board in the window at those moments, a
   expect signed.scenery == expected
 }
 
-// The board, its pale ground and each row of words, for a sheet's only sign.
-fn lettered(words: Str) -> List<Shape> {
+// A sheet's only sign, which is the last thing on the road and has its only words.
+fn lone_sign(words: Str) -> PaintedSign {
   shapes = still_shapes(scene_of("length 0:01\nsign 0 | {words}"), 0)
+  sign = find_sign(shapes, words)
   road = shapes.filter(it => it.group == "road")
-  road[road.size - viewer.words_in(road).size - 2..]
+  expect are_alike(road.last_items(sign.shapes.size), sign.shapes)
+  expect viewer.words_in(road) == viewer.words_in(sign.rows)
+  sign
 }
 
 test "a long sign is set on two rows, in letters of at least 14 pixels" {
-  rows = lettered("Newcastle upon Tyne 58 miles")[2..]
+  rows = lone_sign("Newcastle upon Tyne 58 miles").rows
   expect rows.all(it => it.font_size >= 14.0)
   expect viewer.words_in(rows) == ["Newcastle upon", "Tyne 58 miles"]
 }
@@ -179,12 +178,11 @@ test "any words are dark on the pale board and as large as it allows, or else ar
   words = random_words(edit rng, [2, 8, 24][rng.below(3)])
   (on_one, on_two) = largest_sizes(words)
   if max(on_one, on_two) < 10.0 {
-    expect lettered(words) fails sheet.Mistakes { .. }
+    expect lone_sign(words) fails sheet.Mistakes { .. }
     return
   }
 
-  shapes = lettered(words)
-  (board, ground, rows) = (shapes[0], shapes[1], shapes[2..])
+  PaintedSign { board, ground, rows, .. } = lone_sign(words)
   expect board.box() == Box { left: 390.0, right: 570.0, top: 328.0, bottom: 372.0 }
   expect rows.size == if on_two > on_one { 2 } else { 1 }
   expect viewer.words_in(rows).join(" ") == words
