@@ -105,7 +105,7 @@ test "signs change neither the cranking, its refusals nor the landscape behind t
   if signed.refusals.any(it => it.contains("the sign ")) {
     expect plain.refusals.all(it => it.contains("would be covered"))
   } else {
-    // A sign may clear a tree from the verge, and signs.tests says which.
+    // A sign may clear a tree from the verge, and cover.tests says which.
     kept = plain.scenery.filter(it => it.layer is not :verge or signed.scenery.has(it))
     expect signed == Outcome { ..plain, scenery: kept }
   }

@@ -1,30 +1,12 @@
 // These tests play the SVG in a viewer, and check the rules on what it shows.
 import random
-import ./pictures { frame_millis, open_animation, open_strip, still_shapes }
+import ./pictures { expect_in_full_view, frame_millis, open_animation, open_strip, still_shapes }
 import ./samples {
   countries, landmark_layers, odd_sheet, parade, random_scene, random_words, scene_of,
 }
 import ./scene
 import ./sheet
-import ./song { Landmark }
 import ./viewer { Shape, are_alike, are_equal, box_of }
-
-// In the picture on its cue, the landmark is centered and nothing covers it. Whatever is painted
-// after it counts, be it a prop, a hill, the sea, the walker or a caption's band. So does a prop on
-// its own strip.
-fn expect_in_full_view(shapes: [Shape], landmark: Landmark) {
-  first = shapes.find_where(it => it.title == landmark.name) else panic("a landmark is missing")
-  own = shapes.filter(it => it.title == landmark.name)
-  box = box_of(own)
-  expect are_equal(box.left + box.right, 960.0) and 0.0 < box.top and not box.is_empty()
-  expect own.all(it => it.group == landmark.layer.name and it.clip.within(box) == box)
-  expect own.all(it => it.opacity == 1.0 and it.fill.starts_with("#"))
-
-  beside = shapes[..first].filter(it => it.group == landmark.layer.name and it.is_flipped())
-  in_front = beside + shapes[first..].filter(it => it.title != landmark.name)
-  expect in_front.filter(it => not it.box().within(box).is_empty()).map(it => it.group) == []
-  expect ["road", "walker", "verge"].all(name => in_front.any(it => it.group == name))
-}
 
 test "the still of a cue has its landmark in full view, in any country" {
   country = each(countries)
@@ -253,29 +235,4 @@ test "an odd song is painted or refused, with no panic" {
   }
 
   expect painted >= 5
-}
-
-// A sign's board is 180 pixels wide, and fills the rows from 328 to 372. The road's gear is 30.
-test "a sign is refused just where its board would meet a landmark on its cue" {
-  cue = "cue 0:02 10 {each(landmark_layers)} {each(song.Sight.all).name} A"
-  text = "length 0:05\ntop-speed 20\n{cue}"
-  shapes = still_shapes(scene_of(text), 50)
-  box = box_of(shapes.filter(it => it.title == "A"))
-  for paces in 2..=18 {
-    middle = F64(480 + 30 * (paces - 10))
-    board = viewer.Box { left: middle - 90.0, right: middle + 90.0, top: 328.0, bottom: 372.0 }
-    is_clear = board.within(box).is_empty()
-    landscape = scene_of("{text}\nsign {paces} | S") catch _ {
-      expect not is_clear
-
-      // README.md promises that seven paces is enough, and that a far landmark needs no room.
-      expect (paces - 10).abs() < 7 and not cue.contains(" far ")
-      continue
-    }
-
-    expect is_clear
-    if paces is 5 | 10 | 16 {
-      expect_in_full_view(still_shapes(landscape, 50), landscape.song.landmarks[0])
-    }
-  }
 }

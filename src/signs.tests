@@ -1,4 +1,5 @@
-// These tests look at the signs in the viewer.
+// These tests look at the signs in the viewer. What a sign covers, or is covered by, is tested in
+// cover.tests.
 import random
 import ./pictures {
   PaintedSign, find_sign, frame_millis, open_animation, open_rehearsal, open_strip, still_shapes,
@@ -8,7 +9,6 @@ import ./samples { carlisle, countries, random_words, scene_of }
 import ./sheet
 import ./show
 import ./strips
-import ./timing
 import ./viewer { Box, Shape, are_alike, are_equal, box_of }
 
 fn expect_sign_at(shapes: [Shape], words: Str, x: F64) {
@@ -68,78 +68,6 @@ test "a sign is over the road's scenery and behind the walker, who doesn't hide 
   order = shapes.chunks_by(it => it.group).map(run => run[0].group)
   expect order.join(" ").trim() == "peaks far middle near road walker verge"
   expect sign.ground.box().bottom < box_of(shapes.filter(it => it.group == "walker")).top
-}
-
-// Nothing that's painted after a sign meets the part of its board that's in the window.
-fn expect_uncovered(shapes: [Shape], words: Str) {
-  sign = find_sign(shapes, words)
-  in_view = sign.board.box().within(sign.board.clip)
-  expect sign.in_front.filter(it => not it.box().within(in_view).is_empty()).map(it => it.group)
-    == []
-}
-
-test "a song that ends at rest by a sign doesn't end on a tree in front of it" {
-  text = "length 0:30\nseed 13\nforest 0 to 60\nsign 40 | Carlisle\npause 0:20.68 to 0:30"
-  expect_uncovered(open_animation(scene_of(text)).shapes(25_000), "Carlisle")
-}
-
-// Twelve seconds of forest, with two pauses. The cues hold the crank at the first and last signs.
-fn forest_walk(edit rng: random.Rng) -> Text {
-  (first, last) = (rng.between(4, 14), rng.between(36, 50))
-  var text = "length 0:12\ntop-speed 20\nseed {rng.below(9999)}\nforest 0 to 999\n"
-  text.add("cue 0:02 {first} far oak Oak\ncue 0:10 {last} far mill Mill\n")
-  for start in [90, 150] {
-    from = start + rng.below(20)
-    text.add("pause {timing.clock(from)} to {timing.clock(from + rng.between(1, 20))}\n")
-  }
-
-  text + "sign {first} | A\nsign {rng.between(21, 29)} | B\nsign {last} | C"
-}
-
-test "no sign is covered at its distance, in a pause, or on the first frame or the last" {
-  var rng = random.new(each(0..30))
-  landscape = scene_of(forest_walk(edit rng))
-  player = open_animation(landscape)
-  expect_uncovered(player.shapes(2000), "A")
-  expect_uncovered(player.shapes(10_000), "C")
-  for frame in landscape.song.pauses.flat_map(it => [it.from, it.to]) + [0, 300] {
-    shapes = player.shapes(frame * frame_millis)
-    for words in ["A", "B", "C"] { expect_uncovered(shapes, words) }
-  }
-}
-
-// Whether a piece of the verge meets a sign's board in the window. The gears are README.md's.
-fn meets(piece: Piece, paces: Int, crank: Int) -> Bool {
-  turned = F64(crank) / 10_000.0
-  middle = 480.0 + 30.0 * (F64(paces) - turned)
-  board = Box { left: middle - 90.0, right: middle + 90.0, top: 328.0, bottom: 372.0 }
-  window = Box { left: 0.0, right: 960.0, top: 0.0, bottom: 540.0 }
-  own = piece.box()
-  seen = Box {
-    left: F64(own.left) - 42.0 * turned,
-    right: F64(own.right) - 42.0 * turned,
-    top: F64(own.top),
-    bottom: F64(own.bottom),
-  }
-
-  piece.layer is :verge and not seen.within(board).within(window).is_empty()
-}
-
-test "signs clear just what would meet a board in the window at those moments, and move nothing" (
-  seed: Int,
-) {
-  var rng = random.new(seed)
-  text = forest_walk(edit rng)
-  signed = scene_of(text)
-  frames = signed.song.pauses.map(it => Int(it.to)) + [0, 300]
-  expected = scene_of(text.replace("sign ", "# ")).scenery.filter(piece => {
-    not signed.song.signs.any(sign => {
-      meets(piece, sign.paces, sign.paces * 10_000)
-        or frames.any(frame => meets(piece, sign.paces, signed.crank.positions[frame]))
-    })
-  })
-
-  expect signed.scenery == expected
 }
 
 // A sheet's only sign, which is the last thing on the road and has its only words.
