@@ -1,36 +1,26 @@
 // What's printed: a timetable for whoever turns the crank, and a rehearsal's lines for the singer.
 import unicode
 import ./crank { unit_speed }
+import ./events
 import ./layers { ticks_per_pace }
 import ./playback { Playback }
 import ./scene { Scene }
 import ./song { Song }
-import ./timing { Frame }
+import ./timing
 
 fn in_units(amount: Int, unit: Int) -> Text { (F64(amount) / F64(unit)).to_fixed(1) }
 
 pub fn timetable(scene: Scene) -> Text {
   song = scene.song
   crank = scene.crank
-  var events = List<(Frame, Text)>()
-  events.push((0, "start"))
-  for it in song.verses { events.push((it.frame, "verse: {it.name}")) }
-  for it in song.landmarks {
-    events.push((it.frame, "{it.name} ({it.layer.name} {it.sight.name})"))
-  }
-
-  for it in song.lines { events.push((it.frame, "line: {it.words}")) }
-  for it in song.signs { events.push((crank.arrival(it.paces), "sign: {it.words}")) }
-  for it in song.pauses { events.push((it.from, "pause until {timing.clock(it.to)}")) }
-  events.push((song.length, "end"))
-  events.sort_by(((frame, _)) => frame)
-
   var rows: List<List<Text>> = [["time", "pace", "speed", "what"]]
-  for (frame, what) in events {
+  for (frame, event) in events.list(song, crank) {
     pace = in_units(crank.positions[frame], ticks_per_pace)
 
     // A frame lies between two steps. The slower one shows that the crank has come to rest.
     speed = min(crank.speed(frame), crank.speed(min(frame + 1, song.length)))
+    var what = event.words()
+    if event is :cue(it) { what.add(" ({it.layer.name} {it.sight.name})") }
     rows.push([timing.clock(frame), pace, in_units(speed, unit_speed), what])
   }
 

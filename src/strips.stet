@@ -1,10 +1,10 @@
 // The long strips, for building a real scroll.
 import markup
+import ./events { Event }
 import ./ground { Ground }
 import ./layers { Layer, subpixels_per_pixel, window_height, window_width }
 import ./lettering
 import ./scene { Scene }
-import ./song { Song }
 import ./svg
 import ./timing { Frame }
 
@@ -12,35 +12,26 @@ const row_height = 16
 const min_rows = 3
 const padding = 4  // on each side of a label
 
-// What's marked on a layer's strip, in order of time.
-fn timings(song: Song, layer: Layer) -> List<(Frame, Text)> {
-  var events: List<(Frame, Text)> = [(0, "start")]
-  if layer is :road {
-    for it in song.verses { events.push((it.frame, "verse: {it.name}")) }
+fn is_marked_on(event: Event, layer: Layer) -> Bool {
+  match event {
+    :start | :end => true
+    :cue(it) => layer is :road or layer == it.layer
+    :verse(_) | :pause(_) => layer is :road
+    :line(_) | :sign(_) => false
   }
-
-  for it in song.landmarks {
-    if it.layer == layer or layer is :road { events.push((it.frame, it.name)) }
-  }
-
-  if layer is :road {
-    for it in song.pauses { events.push((it.from, "pause until {timing.clock(it.to)}")) }
-  }
-
-  events.push((song.length, "end"))
-  events.sorted_by(((frame, _)) => frame)
 }
 
 // A mark in the margin, under the place that's in the middle of the window at its time.
 data Guide { x: F64, row: Int, label: Text, font_size: F64 }
 
 // Each label goes in the first row that has room for it.
-fn lay_out_guides(scene: Scene, ground: Ground) -> List<Guide> {
+fn lay_out_guides(scene: Scene, timings: [(Frame, Event)], ground: Ground) -> List<Guide> {
   var guides = List<Guide>(), row_ends = List<F64>()
-  for (frame, words) in timings(scene.song, ground.layer) {
+  for (frame, event) in timings {
+    if not is_marked_on(event, ground.layer) { continue }
     shift = ground.layer.shift(scene.crank.positions[frame])
     x = F64(layers.window_middle * subpixels_per_pixel + shift) / F64(subpixels_per_pixel)
-    label = "{timing.clock(frame)} {words}"
+    label = "{timing.clock(frame)} {event.words()}"
     font_size = lettering.size_to_fit(label, F64(ground.width() - 2 * padding) - x, 12.0)
     row = row_ends.find_where(end => end <= x) else row_ends.size
     row_ends.grow_to(row + 1, 0.0)
@@ -57,10 +48,10 @@ fn Guide.draw(self) -> Html {
 }
 
 // It's the same for every strip, so that printing them to one height keeps them at one scale.
-fn margin_height(scene: Scene) -> Int {
+fn margin_height(scene: Scene, timings: [(Frame, Event)]) -> Int {
   var rows = min_rows
   for ground in scene.grounds {
-    for guide in lay_out_guides(scene, ground) { rows = max(rows, guide.row + 1) }
+    for guide in lay_out_guides(scene, timings, ground) { rows = max(rows, guide.row + 1) }
   }
 
   rows * row_height + row_height / 2
@@ -69,8 +60,9 @@ fn margin_height(scene: Scene) -> Int {
 // The picture is clear above its ground, where the strip is cut away. Below it is a margin with the
 // timings.
 pub fn strip(scene: Scene, ground: Ground) -> Text {
-  guides = lay_out_guides(scene, ground).map(it => it.draw())
-  margin = margin_height(scene)
+  timings = events.list(scene.song, scene.crank)
+  guides = lay_out_guides(scene, timings, ground).map(it => it.draw())
+  margin = margin_height(scene, timings)
   body: Html = """
     {svg.layer(scene, ground)}<rect y='{window_height}' width='{ground.width()}' height='{margin}' fill='#fff'/>
     {guides}
