@@ -31,6 +31,12 @@ pub fn Crank.speed(self, frame: Frame) -> Int {
   if frame == 0 { 0 } else { @positions[frame] - @positions[frame - 1] }
 }
 
+// The speed to show on a frame, which lies between two steps. It's the slower of them, so that the
+// crank is seen at rest on the frame where it stops, and on the one where it starts again.
+pub fn Crank.shown_speed(self, frame: Frame) -> Int {
+  min(@speed(frame), @speed(min(frame + 1, @positions.size - 1)))
+}
+
 // The cues that no cranking could meet, with a message for each.
 pub data Unplayable { messages: List<Text> }
 

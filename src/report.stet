@@ -16,12 +16,10 @@ pub fn timetable(scene: Scene) -> Text {
   var rows: List<List<Text>> = [["time", "pace", "speed", "what"]]
   for (frame, event) in events.list(song, crank) {
     pace = in_units(crank.positions[frame], ticks_per_pace)
-
-    // A frame lies between two steps. The slower one shows that the crank has come to rest.
-    speed = min(crank.speed(frame), crank.speed(min(frame + 1, song.length)))
+    speed = in_units(crank.shown_speed(frame), unit_speed)
     var what = event.words()
     if event is :cue(it) { what.add(" ({it.layer.name} {it.sight.name})") }
-    rows.push([timing.clock(frame), pace, in_units(speed, unit_speed), what])
+    rows.push([timing.clock(frame), pace, speed, what])
   }
 
   var fastest = 0

@@ -36,8 +36,7 @@ pub fn leg() -> Figure {
 // The angle of one leg in degrees, and the other has the opposite. She takes a step for each pace,
 // and brings her feet together as the crank stops.
 pub fn swing(crank: Crank, frame: Frame) -> Int {
-  speed = min(crank.speed(frame), crank.speed(min(frame + 1, crank.positions.size - 1)))
-  effort = F64(min(speed, unit_speed)) / F64(unit_speed)
+  effort = F64(min(crank.shown_speed(frame), unit_speed)) / F64(unit_speed)
   paces = F64(crank.positions[frame] % (2 * ticks_per_pace)) / F64(ticks_per_pace)
   (26.0 * effort * (paces * pi).cos()).round().to_int_clamped(-26, 26)
 }
