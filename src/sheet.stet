@@ -69,16 +69,26 @@ fn read_landmark(text: Str) -> Landmark {
   }
 }
 
-fn read_sung_line(text: Str) -> Line {
+// Cuts a line of this form into the one word before its |, and the words after it if there are any.
+fn cut_at_bar(text: Str, form: Str) -> (Str, Str?) {
   (head, tail) = text.cut('|')
-  [time] = head.words().list() else fail mistake("expected line TIME | WORDS")
-  frame = read_time(time)
+  [place] = head.words().list() else fail mistake("expected {form}")
   words = (tail else "").trim()
-  if words.is_empty() {
-    fail mistake("the line at {timing.clock(frame)} needs words after a |")
-  }
+  (place, if words.is_empty() { none } else { words })
+}
 
-  Line { frame, words }
+fn no_words(owner: Str) -> Mistake { mistake("{owner} needs words after a |") }
+
+fn read_sung_line(text: Str) -> Line {
+  (time, words) = cut_at_bar(text, "line TIME | WORDS")
+  frame = read_time(time)
+  Line { frame, words: words else fail no_words("the line at {timing.clock(frame)}") }
+}
+
+fn read_sign(text: Str) -> Sign {
+  (distance, words) = cut_at_bar(text, "sign PACES | WORDS")
+  paces = read_paces(distance)
+  Sign { paces, words: words else fail no_words("the sign at pace {paces}") }
 }
 
 fn read_verse(text: Str) -> Verse {
@@ -94,18 +104,6 @@ fn read_verse(text: Str) -> Verse {
   }
 
   verse
-}
-
-fn read_sign(text: Str) -> Sign {
-  (head, tail) = text.cut('|')
-  [distance] = head.words().list() else fail mistake("expected sign PACES | WORDS")
-  paces = read_paces(distance)
-  words = (tail else "").trim()
-  if words.is_empty() {
-    fail mistake("the sign at pace {paces} needs words after a |")
-  }
-
-  Sign { paces, words }
 }
 
 fn read_pause(text: Str) -> Pause {
@@ -184,19 +182,10 @@ fn Draft.read_line(edit self, line: Str) {
 
 fn overruns(song: Song) -> List<Text> {
   ending = "the song ends at {timing.clock(song.length)}"
-  var messages = List<Text>()
-  for landmark in song.landmarks {
-    if landmark.frame > song.length { messages.push("{landmark.label()} comes after {ending}") }
-  }
-
-  for line in song.lines {
-    if line.frame > song.length { messages.push("{line.label()} comes after {ending}") }
-  }
-
-  for verse in song.verses {
-    if verse.frame > song.length { messages.push("{verse.label()} comes after {ending}") }
-  }
-
+  late = song.landmarks.filter(it => it.frame > song.length).map(it => it.label())
+    + song.lines.filter(it => it.frame > song.length).map(it => it.label())
+    + song.verses.filter(it => it.frame > song.length).map(it => it.label())
+  var messages = late.map(label => "{label} comes after {ending}")
   for pause in song.pauses {
     if pause.to > song.length {
       messages.push("the pause at {timing.clock(pause.from)} goes on after {ending}")
@@ -224,13 +213,12 @@ fn clashes(verses: [Verse]) -> List<Text> {
 }
 
 // The signs are in order along the road, so each is only compared with the one before it.
-fn close_signs(signs: [Sign]) -> List<Text> {
+fn signs_too_near(in_order: [Sign]) -> List<Text> {
   var messages = List<Text>()
-  for i in 1..signs.size {
-    if signs[i].paces - signs[i - 1].paces < min_sign_gap {
-      messages.push(
-        "{signs[i].label()} is fewer than {min_sign_gap} paces from {signs[i - 1].label()}"
-      )
+  for i in 1..in_order.size {
+    (previous, sign) = (in_order[i - 1], in_order[i])
+    if sign.paces - previous.paces < min_sign_gap {
+      messages.push("{sign.label()} is fewer than {min_sign_gap} paces from {previous.label()}")
     }
   }
 
@@ -263,7 +251,7 @@ pub fn read(text: Str) -> Song {
   if draft.song.length > 0 { messages.append(overruns(draft.song)) }
   messages.append(clashes(draft.song.verses))
   draft.song.signs.sort_by(sign => sign.paces)
-  messages.append(close_signs(draft.song.signs))
+  messages.append(signs_too_near(draft.song.signs))
   if not messages.is_empty() { fail Mistakes { messages } }
 
   draft.song.landmarks.sort_by(landmark => (landmark.frame, landmark.paces))

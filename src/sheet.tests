@@ -196,6 +196,16 @@ test "everything has to fit in the song" {
   ]
 }
 
+test "what comes too late is reported by kind: cues, lines, verses and then pauses" {
+  text = "length 0:10\npause 0:09 to 0:11\nverse 0:12 V\nline 0:13 | L\ncue 0:14 1 far oak A"
+  expect mistakes_in(text).map(it => it.cut('(').0) == [
+    "\"A\" ",
+    "the line \"L\" ",
+    "the verse \"V\" ",
+    "the pause at 0:09.00 goes on after the song ends at 0:10.00",
+  ]
+}
+
 test "the count-in is given once at most, even if it's 0" {
   expect read("length 0:10\ncount-in 0") == read("length 0:10")
   expect mistakes_in("length 0:10\ncount-in 0\ncount-in 0")
