@@ -15,6 +15,31 @@ type Mistake { message: Text }
 
 fn mistake(take message: Text) -> Mistake { Mistake { message } }
 
+// What a line may start with, in the order that a message lists them. A setting is given only once.
+table Keyword | word: Str   | is_setting: Bool {
+  title       | "title"     | true
+  length      | "length"    | true
+  seed        | "seed"      | true
+  top_speed   | "top-speed" | true
+  count_in    | "count-in"  | true
+  cue         | "cue"       | false
+  line        | "line"      | false
+  verse       | "verse"     | false
+  sign        | "sign"      | false
+  pause       | "pause"     | false
+  forest      | "forest"    | false
+  town        | "town"      | false
+  shore       | "shore"     | false
+  meadow      | "meadow"    | false
+}
+
+fn read_keyword(word: Str) -> Keyword {
+  if Keyword.all.first_where(it => it.word == word) is some(keyword) { return keyword }
+  words = Keyword.all.map(it => it.word)
+  last = words.size - 1
+  fail mistake("a line starts with {words[..last].join(", ")} or {words[last]}, and not \"{word}\"")
+}
+
 fn read_time(word: Str) -> Frame {
   timing.parse(word) else fail mistake("\"{word}\" isn't a time like 1:05 or 1:05.5, up to 120:00")
 }
@@ -129,8 +154,8 @@ fn read_stretch(country: Country, text: Str) -> Stretch {
   Stretch { country, from, to }
 }
 
-// A song as far as it has been read, and the keywords that have been met.
-type Draft { song: Song, keywords: Set<Text> }
+// A song as far as it has been read, and the settings that have been met.
+type Draft { song: Song, settings: Set<Keyword> }
 
 fn Draft.add_stretch(edit self, stretch: Stretch) {
   clash = @song.stretches.first_where(other => other.from < stretch.to and stretch.from < other.to)
@@ -150,33 +175,30 @@ fn Draft.add_sign(edit self, sign: Sign) {
 }
 
 fn Draft.read_line(edit self, line: Str) {
-  keyword = line.words().first() else return
-  if keyword.starts_with("#") { return }
-  rest = line.trim().trim_prefix(keyword).trim()
-  if keyword is "title" | "length" | "seed" | "top-speed" | "count-in" {
-    if @keywords.has(keyword) { fail mistake("the {keyword} was already given") }
-    @keywords.add(keyword)
+  word = line.words().first() else return
+  if word.starts_with("#") { return }
+  keyword = read_keyword(word)
+  if keyword.is_setting {
+    if @settings.has(keyword) { fail mistake("the {word} was already given") }
+    @settings.add(keyword)
   }
 
+  rest = line.trim().trim_prefix(word).trim()
   match keyword {
-    "title" => @song.title = rest
-    "length" => @song.length = read_length(rest)
-    "seed" => @song.seed = rest.to_int() else fail mistake("the seed has to be a whole number")
-    "top-speed" => @song.top_speed = read_top_speed(rest)
-    "count-in" => @song.count_in = read_count_in(rest)
-    "cue" => @song.landmarks.push(read_landmark(rest))
-    "line" => @song.lines.push(read_sung_line(rest))
-    "verse" => @song.verses.push(read_verse(rest))
-    "sign" => @add_sign(read_sign(rest))
-    "pause" => @song.pauses.push(read_pause(rest))
-    else => {
-      country = Country.from_name(keyword) else fail mistake(
-        "a line starts with title, length, seed, top-speed, count-in, cue, line, verse, sign, "
-          + "pause, forest, town, shore or meadow, and not \"{keyword}\""
-      )
-
-      @add_stretch(read_stretch(country, rest))
-    }
+    :title => @song.title = rest
+    :length => @song.length = read_length(rest)
+    :seed => @song.seed = rest.to_int() else fail mistake("the seed has to be a whole number")
+    :top_speed => @song.top_speed = read_top_speed(rest)
+    :count_in => @song.count_in = read_count_in(rest)
+    :cue => @song.landmarks.push(read_landmark(rest))
+    :line => @song.lines.push(read_sung_line(rest))
+    :verse => @song.verses.push(read_verse(rest))
+    :sign => @add_sign(read_sign(rest))
+    :pause => @song.pauses.push(read_pause(rest))
+    :forest => @add_stretch(read_stretch(:forest, rest))
+    :town => @add_stretch(read_stretch(:town, rest))
+    :shore => @add_stretch(read_stretch(:shore, rest))
+    :meadow => @add_stretch(read_stretch(:meadow, rest))
   }
 }
 
@@ -239,12 +261,12 @@ pub fn plain(text: Str) -> Text {
 pub fn read(text: Str) -> Song {
   claim if succeeds { result.is_in_order() }
 
-  var draft = Draft { song: Song { length: 0 }, keywords: Set() }, messages = List<Text>()
+  var draft = Draft { song: Song { length: 0 }, settings: Set() }, messages = List<Text>()
   for index, line in plain(text).trim_prefix("\u{feff}").lines() {
     draft.read_line(line) catch e { messages.push("line {index + 1}: {e.message}") }
   }
 
-  if not draft.keywords.has("length") {
+  if not draft.settings.has(:length) {
     messages.push("the song needs a length, as in \"length 2:30\"")
   }
 

@@ -105,6 +105,13 @@ test "a bad line is reported by its number" {
   expect messages[0].starts_with("line 3: ") and messages[0].contains(bad.hint)
 }
 
+test "an unknown keyword is answered with all the known ones" {
+  expect mistakes_in("length 1:00\ntop_speed 3") == [
+    "line 2: a line starts with title, length, seed, top-speed, count-in, cue, line, verse, sign, "
+      + "pause, forest, town, shore or meadow, and not \"top_speed\"",
+  ]
+}
+
 // Every picture and answer comes from the song, or else from the mistakes.
 fn reading(text: Str) -> (Song?, List<Text>) {
   song = read(text) catch e { return (none, e.messages) }
