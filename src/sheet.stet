@@ -154,8 +154,12 @@ fn read_stretch(country: Country, text: Str) -> Stretch {
   Stretch { country, from, to }
 }
 
-// A song as far as it has been read, and the settings that have been met.
-type Draft { song: Song, settings: Set<Keyword> }
+// A song as far as it has been read, with the settings and the mistakes that have been met.
+type Draft { song: Song, settings: Set<Keyword>, messages: List<Text> }
+
+fn Draft.report(edit self, line_number: Int, message: Str) {
+  @messages.push("line {line_number}: {message}")
+}
 
 fn Draft.add_stretch(edit self, stretch: Stretch) {
   clash = @song.stretches.first_where(other => other.from < stretch.to and stretch.from < other.to)
@@ -166,15 +170,17 @@ fn Draft.add_stretch(edit self, stretch: Stretch) {
   @song.stretches.push(stretch)
 }
 
-// A sign that's too long is kept all the same, so that one too near it is reported as well.
-fn Draft.add_sign(edit self, sign: Sign) {
-  @song.signs.push(sign)
+// A sign that's too long is reported but not left out, so that one too near it is reported as well.
+fn Draft.add_sign(edit self, line_number: Int, sign: Sign) {
   if not signs.is_legible(sign) {
-    fail mistake("{sign.label()} is too long to be read on its board")
+    @report(line_number, "{sign.label()} is too long to be read on its board")
   }
+
+  @song.signs.push(sign)
 }
 
-fn Draft.read_line(edit self, line: Str) {
+// A line that fails adds nothing to the song.
+fn Draft.read_line(edit self, line_number: Int, line: Str) {
   word = line.words().first() else return
   if word.starts_with("#") { return }
   keyword = read_keyword(word)
@@ -193,7 +199,7 @@ fn Draft.read_line(edit self, line: Str) {
     :cue => @song.landmarks.push(read_landmark(rest))
     :line => @song.lines.push(read_sung_line(rest))
     :verse => @song.verses.push(read_verse(rest))
-    :sign => @add_sign(read_sign(rest))
+    :sign => @add_sign(line_number, read_sign(rest))
     :pause => @song.pauses.push(read_pause(rest))
     :forest => @add_stretch(read_stretch(:forest, rest))
     :town => @add_stretch(read_stretch(:town, rest))
@@ -261,11 +267,12 @@ pub fn plain(text: Str) -> Text {
 pub fn read(text: Str) -> Song {
   claim if succeeds { result.is_in_order() }
 
-  var draft = Draft { song: Song { length: 0 }, settings: Set() }, messages = List<Text>()
+  var draft = Draft { song: Song { length: 0 }, settings: Set(), messages: [] }
   for index, line in plain(text).trim_prefix("\u{feff}").lines() {
-    draft.read_line(line) catch e { messages.push("line {index + 1}: {e.message}") }
+    draft.read_line(index + 1, line) catch e { draft.report(index + 1, e.message) }
   }
 
+  var messages = take draft.messages
   if not draft.settings.has(:length) {
     messages.push("the song needs a length, as in \"length 2:30\"")
   }

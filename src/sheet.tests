@@ -284,6 +284,11 @@ test "a sign of exactly 10 pixels is accepted, and one that's too long may also 
   expect mistakes_in("length 1:00\nsign 0 | {"a".repeat(28)}\nsign 6 | B").size == 2
 }
 
+test "a sign that's too long is reported in its line's turn" {
+  messages = mistakes_in("length 1:00\nseed x\nsign 0 | {"a".repeat(28)}\npause 5")
+  expect messages.map(it => it.cut(':').0) == ["line 2", "line 3", "line 4"]
+}
+
 test "a damaged sheet is read or refused, with no panic" (position: u16, patch: Text) {
   text =
     "length 1:00.5\nseed 4\ntop-speed 7\ntown 1 to 9\npause 0:01 to 0:02\ncue 0:09 5 far oak A | B"
