@@ -36,8 +36,8 @@ pub proof fn windows_agree(song: Song, passage: Playback, moment: Int) {
     == performance(song).frame_at(max(song.count_in * 25 + moment, 0))
 }
 
-// Words that are shown from one moment until just before another, or for good.
-pub data Spell { from: Elapsed, until: Elapsed?, words: Text }
+// Something that's shown from one moment until just before another, or for good.
+pub data Timed<T> { from: Elapsed, until: Elapsed?, value: T }
 
 // The captions that are due in the passage.
 pub fn Playback.due(self, song: Song) -> List<captions.Caption> {
@@ -45,7 +45,7 @@ pub fn Playback.due(self, song: Song) -> List<captions.Caption> {
 }
 
 // What the caption band shows once the count-in is over.
-pub fn Playback.captions(self, song: Song) -> List<Spell> {
+pub fn Playback.captions(self, song: Song) -> List<Timed<Text>> {
   // There's always just one caption, and the last stays.
   claim result.size > 0 and result[0].from == @count_in * 25
   claim every i, it in result { it.until == result.get(i + 1)?.from }
@@ -55,32 +55,30 @@ pub fn Playback.captions(self, song: Song) -> List<Spell> {
     all.insert(0, captions.Caption { frame: @from, words: captions.words_at(song, @from) })
   }
 
-  List.filled_by(all.size, i => Spell {
+  List.filled_by(all.size, i => Timed {
     from: @elapsed_at(all[i].frame),
     until: all.get(i + 1).map(next => @elapsed_at(next.frame)),
-    words: all[i].words,
+    value: all[i].words,
   })
 }
 
-// The words of a caption that's due at `until`.
-pub data Prompt { from: Elapsed, until: Elapsed, words: Text }
-
-// Each caption is prompted from when the one before it appears, and the first from the opening.
-pub fn Playback.prompts(self, song: Song) -> List<Prompt> {
+// Each caption's words are prompted until they're due. That starts when the caption before appears,
+// or for the first, when the file is opened.
+pub fn Playback.prompts(self, song: Song) -> List<Timed<Text>> {
   // One prompt follows another with no gap, and each is seen before its words are due.
   claim every i, it in result {
-    it.from == if i == 0 { 0 } else { result[i - 1].until }
+    if i == 0 { it.from == 0 } else { result[i - 1].until == it.from }
   }
 
   claim if @count_in > 0 {
-    every it in result { it.from < it.until }
+    every it in result { it.until is some(end) and it.from < end }
   }
 
   due = @due(song)
-  List.filled_by(due.size, i => Prompt {
+  List.filled_by(due.size, i => Timed {
     from: if i == 0 { 0 } else { @elapsed_at(due[i - 1].frame) },
     until: @elapsed_at(due[i].frame),
-    words: due[i].words,
+    value: due[i].words,
   })
 }
 
@@ -92,55 +90,55 @@ pub proof fn prompts_end_on_their_captions(song: Song, passage: Playback) {
   claim prompts.size == due.size and due.size <= band.size <= due.size + 1
   claim every i, it in due {
     spec caption = band[band.size - due.size + i]
-    prompts[i].until == caption.from == passage.count_in * 25 + it.frame - passage.from
-      and prompts[i].words == caption.words == it.words
+    prompts[i].until == caption.from
+      and caption.from == passage.count_in * 25 + it.frame - passage.from
+      and prompts[i].value == caption.value == it.words
   }
 }
 
 // The song's time in whole seconds, once the count-in is over.
-pub fn Playback.times(self) -> List<Spell> {
-  var all = List<Spell>()
+pub fn Playback.times(self) -> List<Timed<Text>> {
+  var all = List<Timed<Text>>()
   for second in @from / frames_per_second..=@to / frames_per_second {
     frame = second * frames_per_second
     next = frame + frames_per_second
-    all.push(Spell {
+    all.push(Timed {
       from: @elapsed_at(max(frame, @from)),
       until: if next <= @to { @elapsed_at(next) } else { none },
-      words: "{second / 60}:{(second % 60).zero_pad(2)}",
+      value: "{second / 60}:{(second % 60).zero_pad(2)}",
     })
   }
 
   all
 }
 
-// A number that's shown from one moment until just before another.
-pub data Count { from: Elapsed, until: Elapsed, seconds: Int }
-
 // The seconds that are left before `until`, rounded up.
-pub fn countdown(from: Elapsed, until: Elapsed) -> List<Count> {
+pub fn countdown(from: Elapsed, until: Elapsed) -> List<Timed<Int>> {
   require from <= until
 
   // Just one number is shown on each frame, and the last runs out at `until`.
   claim if result.is_empty() { from == until } else { result[result.size - 1].until == until }
   claim every i, it in result {
-    it.from < it.until and it.from == if i == 0 { from } else { result[i - 1].until }
+    if i == 0 { it.from == from } else { result[i - 1].until == it.from }
   }
 
   claim every it in result {
-    every now in it.from..it.until { (it.seconds - 1) * 25 < until - now <= it.seconds * 25 }
+    it.until is some(end)
+      and it.from < end
+      and every now in it.from..end { (it.value - 1) * 25 < until - now <= it.value * 25 }
   }
 
   most = (until - from).ceil_div(frames_per_second)
   List.filled_by(most, i => {
     seconds = most - i
     begins = until - seconds * frames_per_second
-    Count { from: max(begins, from), until: begins + frames_per_second, seconds }
+    Timed { from: max(begins, from), until: begins + frames_per_second, value: seconds }
   })
 }
 
 test "a countdown's first number may last less than a second" {
   expect countdown(7, 7) == []
-  expect countdown(7, 32) == [Count { from: 7, until: 32, seconds: 1 }]
+  expect countdown(7, 32) == [Timed { from: 7, until: 32, value: 1 }]
   expect countdown(7, 33)
-    == [Count { from: 7, until: 8, seconds: 2 }, Count { from: 8, until: 33, seconds: 1 }]
+    == [Timed { from: 7, until: 8, value: 2 }, Timed { from: 8, until: 33, value: 1 }]
 }

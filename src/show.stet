@@ -126,7 +126,7 @@ fn countdown(from: Elapsed, until: Elapsed, y: Int, font_size: Int, lead: Str = 
     shown(
       it.from,
       it.until,
-      "<text x='{x}' y='{y}' font-size='{font_size}'>{lead}{it.seconds}</text>",
+      "<text x='{x}' y='{y}' font-size='{font_size}'>{lead}{it.value}</text>",
     )
   })
 
@@ -141,7 +141,7 @@ fn caption_band(song: Song, playing: Playback) -> Html {
     parts.push(countdown(0, playing.start(), window_height + 40, 40))
   }
 
-  for it in playing.captions(song) { parts.push(shown(it.from, it.until, caption_text(it.words))) }
+  for it in playing.captions(song) { parts.push(shown(it.from, it.until, caption_text(it.value))) }
   "{parts}"
 }
 
@@ -155,7 +155,7 @@ pub fn animation(scene: Scene) -> Text {
 fn prompter(song: Song, passage: Playback) -> Footer {
   y = prompter_top + 30
   var parts = passage.times().map(it => {
-    shown(it.from, it.until, "<text x='{side_width / 2}' y='{y}'>{it.words}</text>")
+    shown(it.from, it.until, "<text x='{side_width / 2}' y='{y}'>{it.value}</text>")
   })
 
   // Long words take more rows and aren't set smaller, so that they can be read at a glance.
@@ -163,7 +163,7 @@ fn prompter(song: Song, passage: Playback) -> Footer {
   for it in passage.prompts(song) {
     var rows = List<Html>()
     for index, row in lettering.wrap(
-      it.words,
+      it.value,
       F64(window_width - 2 * side_width),
       F64(prompt_size),
     ) {
@@ -171,8 +171,9 @@ fn prompter(song: Song, passage: Playback) -> Footer {
     }
 
     most_rows = max(most_rows, rows.size)
-    parts.push(shown(it.from, it.until, "{rows}"))
-    parts.push(countdown(it.from, it.until, y, prompt_size, lead: "in "))
+    due = it.until else panic("a prompt ends when its caption is due")
+    parts.push(shown(it.from, due, "{rows}"))
+    parts.push(countdown(it.from, due, y, prompt_size, lead: "in "))
   }
 
   height = most_rows * prompt_row_height + 18
