@@ -11,13 +11,13 @@ pub fn performance(song: Song) -> Playback {
 }
 
 // When the count-in is over.
-pub fn Playback.start(self) -> Elapsed { @count_in * frames_per_second }
+pub fn Playback.count_in_end(self) -> Elapsed { @count_in * frames_per_second }
 
 // When a frame of the passage is shown.
 pub fn Playback.elapsed_at(self, frame: Frame) -> Elapsed {
   require @from <= frame <= @to
 
-  @start() + frame - @from
+  @count_in_end() + frame - @from
 }
 
 // The frame of the song that's in the window. The count-in plays what comes before the passage, and
@@ -26,7 +26,7 @@ pub fn Playback.frame_at(self, now: Elapsed) -> Frame {
   spec moment = @from + now - @count_in * 25
   claim result == if moment < 0 { 0 } else if moment > @to { @to } else { moment }
 
-  (@from + now - @start()).clamp(0, @to)
+  (@from + now - @count_in_end()).clamp(0, @to)
 }
 
 // Whatever moment of the song a rehearsal has reached, the performance shows the same frame then.

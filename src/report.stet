@@ -27,14 +27,14 @@ pub fn timetable(scene: Scene) -> Text {
   var text = unicode.format_table(rows, [:right, :right, :right])
   text.add("The fastest cranking is {in_units(fastest, unit_speed)} paces a second.\n")
   if song.count_in > 0 {
-    text.add("The count-in lasts {timing.clock(playback.performance(song).start())}.\n")
+    text.add("The count-in lasts {timing.clock(playback.performance(song).count_in_end())}.\n")
   }
 
   text
 }
 
 pub fn rehearsal(song: Song, passage: Playback) -> Text {
-  var text = "Count-in {timing.clock(passage.start())}, "
+  var text = "Count-in {timing.clock(passage.count_in_end())}, "
     + "then {timing.clock(passage.from)} to {timing.clock(passage.to)}.\n"
 
   // Each row is a table of its own, so that its words are safe to print and nothing is padded.

@@ -137,8 +137,8 @@ fn countdown(from: Elapsed, until: Elapsed, y: Int, font_size: Int, lead: Str = 
 fn caption_band(song: Song, playing: Playback) -> Html {
   var parts = List<Html>()
   if playing.count_in > 0 {
-    parts.push(shown(0, playing.start(), caption_text(song.title, margin: side_width)))
-    parts.push(countdown(0, playing.start(), window_height + 40, 40))
+    parts.push(shown(0, playing.count_in_end(), caption_text(song.title, margin: side_width)))
+    parts.push(countdown(0, playing.count_in_end(), window_height + 40, 40))
   }
 
   for it in playing.captions(song) { parts.push(shown(it.from, it.until, caption_text(it.value))) }
