@@ -48,10 +48,10 @@ fn Guide.draw(self) -> Html {
 }
 
 // It's the same for every strip, so that printing them to one height keeps them at one scale.
-fn margin_height(scene: Scene, timings: [(Frame, Event)]) -> Int {
+fn margin_height(guides_by_layer: [List<Guide>]) -> Int {
   var rows = min_rows
-  for ground in scene.grounds {
-    for guide in lay_out_guides(scene, timings, ground) { rows = max(rows, guide.row + 1) }
+  for guides in guides_by_layer {
+    for guide in guides { rows = max(rows, guide.row + 1) }
   }
 
   rows * row_height + row_height / 2
@@ -61,8 +61,9 @@ fn margin_height(scene: Scene, timings: [(Frame, Event)]) -> Int {
 // timings.
 pub fn strip(scene: Scene, ground: Ground) -> Text {
   timings = events.list(scene.song, scene.crank)
-  guides = lay_out_guides(scene, timings, ground).map(it => it.draw())
-  margin = margin_height(scene, timings)
+  guides_by_layer = scene.grounds.map(it => lay_out_guides(scene, timings, it))
+  guides = guides_by_layer[Int(ground.layer)].map(it => it.draw())
+  margin = margin_height(guides_by_layer)
   body: Html = """
     {svg.layer(scene, ground)}<rect y='{window_height}' width='{ground.width()}' height='{margin}' fill='#fff'/>
     {guides}
