@@ -58,7 +58,7 @@ test "a sign that falls between two frames passes the middle as the timetable li
   }
 }
 
-test "a sign is over the road's scenery and behind the walker, who doesn't hide its words" {
+test "a sign is over the road's scenery and behind the walker, who doesn't cover its words" {
   country = each(countries)
   landscape = scene_of("length 0:01\n{country} 0 to 99\nsign 0 | Home")
   shapes = still_shapes(landscape, 0)

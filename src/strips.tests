@@ -45,7 +45,7 @@ test "a strip that's wound past the window shows its layer, and is just long eno
 
     expect are_alike(wound, seen) and shapes.all(it => it.clip == paper.page())
 
-    // The rest is the margin, which hides nothing and runs the whole length.
+    // The rest is the margin, which covers nothing and runs the whole length.
     expect shapes[seen.size].box() == Box { ..paper.page(), top: 540.0 }
     expect shapes[seen.size..].all(it => 540.0 <= it.box().top <= it.box().bottom <= 596.0)
   }
