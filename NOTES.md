@@ -43,7 +43,8 @@ None.
 ### Cranking
 - The scroll may stop, or all but stop, where there's no pause, when tight cues make it lose time
   next to a fast stretch. That can last a while: with cues at `0:10 10`, `0:20 16` and `0:22 28`, it
-  all but stands for over five seconds. The plan keeps the limits, but isn't the gentlest one possible.
+  all but stands for over five seconds. The plan keeps the limits, but isn't the gentlest one
+  possible.
 - After the last cue it keeps its pace until the song ends. A pause to the end holds that landmark.
   With no pace to keep, it strolls.
 - Cues on one frame or in one pause are cranked as if they were one.
@@ -80,7 +81,6 @@ None.
   one from FROM on. That one isn't due in the passage, so it's neither prompted nor listed.
 - The prompter's time is rounded down, and its count is rounded up. Its words are never set smaller:
   long ones wrap, and the prompter is as tall as the passage's longest needs.
-- A rehearsal's file holds the whole landscape, so it's about as large as scroll.svg.
 
 ### Saving
 - `paint` replaces its eight files one at a time, and leaves the rest of the folder alone. After a

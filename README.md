@@ -1,21 +1,30 @@
 # Layered Landscape Scroll
 
-Paints a landscape that rolls past while a ballad is sung, so that each landmark passes the walker
-on its line of the song. It writes an animated SVG, and the long strips for building a real scroll.
+This program paints a landscape that rolls past while a ballad is sung. You list the song's
+landmarks and their times in a cue sheet. It plans how fast to crank the scroll, so that each
+landmark passes a walker in the middle of the window on its line of the song. It then saves an
+animated SVG, and the long strips for building a real scroll.
+
+## Painting a scroll
+
+Run these in the project's folder. The first builds the program, the second checks an example and
+prints a timetable for the crank, and the third saves its pictures.
 
     stet release -o out/scroll
-    out/scroll plan examples/lantern-road.txt                      # check it, and print the cranking
-    out/scroll paint examples/lantern-road.txt tmp/lantern         # save the pictures
+    out/scroll plan examples/lantern-road.txt
+    out/scroll paint examples/lantern-road.txt tmp/lantern
+
+Open tmp/lantern/scroll.svg in a browser. It counts in if the sheet asks it to, plays once, and stays
+on its last frame. You can also print the picture at one moment, or save one passage to rehearse.
+
     out/scroll still examples/lantern-road.txt 0:48 > tmp/bridge.svg
     out/scroll rehearse examples/ferry.txt Two "Last verse" tmp/ending.svg
 
-Open tmp/lantern/scroll.svg in a browser, and it counts in and plays once. Beside it are sky.svg,
-which stays still, and six strips, numbered from the back. Each has its timings in a margin. Print
-them all at one scale, for a window as wide as the sky, and gear them 3 : 8 : 14 : 22 : 30 : 42.
-Those are the pixels that each moves for one pace. The clouds and gulls float above the skyline of
-the peaks' strip, so print that one on clear film. If it's cut out of paper, they're lost.
+A long song is heavy for a browser to play, and may move jerkily. So is even a short rehearsal of it,
+since that file holds the whole landscape too.
 
-It exits with 1 if the sheet is refused, and with 2 for a wrong argument or trouble with a file.
+The program exits with 1 if the sheet is refused, and with 2 for a wrong argument or trouble with a
+file.
 
 ## The cue sheet
 
@@ -43,6 +52,9 @@ It exits with 1 if the sheet is refused, and with 2 for a wrong argument or trou
 | `top-speed N` | The fastest cranking, from 1 to 20 paces a second. It's 6 if left out, and a stroll is 2. |
 | `seed N` | Chooses the hills, trees and houses. |
 
+A comment starts with `#`, and needs a line of its own. Later in a line, a `#` is read like any other
+character, so the audience would see all of `line 0:20 | Home # softly`.
+
 A line ends at LF, CR, U+000B, U+000C, U+0085, U+2028 or U+2029, and CR LF is one ending. The line
 numbers in messages count them all. Each tab or Unicode space, such as U+00A0 or U+3000, reads as one
 plain space.
@@ -55,6 +67,11 @@ enough.
 A cue is refused, by name, if it needs backward travel or too much speed, or if another landmark
 or a sign would cover it. The refusal names everything that would.
 
+The same sheet always paints the same pictures. But a small edit to a cue or a stretch may repaint
+scenery elsewhere, even with the same seed.
+
+### Signs
+
 Signs have to be at least seven paces apart, and no further along than the scroll goes. A sign is
 tall enough to cover a near or middle landmark on its cue, and then the sheet is refused and both are
 named. Seven paces between them is always enough, and a far landmark needs none. So to name a town
@@ -65,7 +82,7 @@ to 15 on two, broken at a space, if that makes them larger. A sign that would be
 refused as too long. Roughly 50 letters fit, counting the spaces. A row holds about 27 small letters,
 16 capitals or 13 Japanese characters, and a word is never split.
 
-Whatever would hide a sign's board is cleared from the verge: when the crank is at the sign's
+Whatever would cover a sign's board is cleared from the verge: when the crank is at the sign's
 distance, during a pause, and on the song's first frame and its last. At other times the verge may
 pass in front.
 
@@ -83,86 +100,68 @@ due in the passage, with the seconds until then.
 It prints a row for each caption that's due in the passage: its time in the song, its time from
 opening the file, and its words.
 
-## What's proved, checked and tested
+## Building a real scroll
 
-The proofs start from the sheet once it has been read. They cover where things are placed and when
-they're shown, and not the SVG that's written from that. Reading the sheet and writing the SVG are
-only tested. No proof rules out a crash.
+Beside scroll.svg, `paint` saves sky.svg, which stays still, and six strips. From the back, they're
+the peaks, the far, middle and near layers, the road and the verge. Each has its timings in a margin.
+Settle the sheet before you print any, since an edit may change them all.
 
-**Proved,** of where things are placed:
-- Every landmark is on its layer, and stands in the middle of the window when the crank is at its
-  distance. That the crank is there on its cue is checked on every run, as below.
-- At that moment no other landmark, sign, tree, house or other scenery on its layer or a nearer one
-  overlaps it.
-- Nearer hills, nearer waterlines, the track and the walker's body are all lower than its base.
-- Every sign is on the road's layer, and stands in the middle of the window when the crank is at its
-  distance. The crank always gets that far.
-- No tree or other scenery on the verge overlaps a sign's board in the window at that distance,
-  during a pause, or on the song's first frame or its last. That the board is painted where the proof
-  takes it to be is only tested.
-- There's one strip for each layer, in order from the back, and none runs out before the song ends.
-- Whenever the crank turns, every layer moves, and a nearer one moves more than a farther one.
+- Print them all at one scale, for a window as wide as the sky.
+- Gear them 3 : 8 : 14 : 22 : 30 : 42. Those are the pixels that each moves for one pace.
+- Print the peaks on clear film. The clouds and gulls float above that strip's skyline, so they're
+  lost if it's cut out of paper.
+- Make the walker yourself, since she's on no strip. She's 75 pixels tall, and stands in the middle of
+  the window with her feet 502 pixels down, between the road and the verge.
 
-**Proved,** of what's refused or left out:
-- A song is refused for its speed or direction only if no cranking could keep all the crank's rules,
-  which are listed below.
-- A sheet is refused for cover only if the box around a landmark meets the box around something that
-  isn't behind it on its cue. The pictures themselves may not touch.
-- That refusal has a message for every landmark or sign that would cover a landmark on its cue.
-  That the message gives both their names is only tested.
-- Scenery is cleared away only if its box meets a landmark's in that way, or meets a sign's board in
-  the window at one of the moments above.
-- A sheet is refused for a sign beyond the end only if the planned cranking stops short of one.
-- `paint` makes no folder and saves no picture unless the sheet was accepted.
-- `rehearse` judges the sheet before FROM and TO. It saves nothing unless all three were accepted and
-  FILE was found not to be the sheet, and lists nothing until it has saved.
+## What's proved and what's only tested
 
-**Proved,** of when things are shown:
-- A rehearsal's window shows the same frame as the performance at each moment of the song, during
-  its count-in too. It holds the first frame for any time before 0:00, and stays on TO at the end.
-- Each caption in the passage is prompted, from when the one before it appears until the very frame
-  on which it's the caption itself. Making captions from the cues and lines is only tested.
-- A countdown has one number on each frame, which is the seconds left, rounded up.
-- Lines, verses, signs and the count-in never change the cranking, or which cues are refused for
-  their speed or direction. That they leave the landscape alone, but for what a sign clears, is only
-  tested, and so is that only signs among them can get a sheet refused for cover.
-- A sign's time is the first frame on which the crank has reached it. That its row in the timetable
-  shows that time is only tested.
+The proofs are about where things are placed and when they're shown. Reading the sheet and writing
+the SVG are only tested, and no proof rules out a crash.
 
-**Checked on every run** are the crank's rules. It starts at rest at pace 0, is at each landmark's
-distance on its cue frame, never turns backward or exceeds the top speed, is still in each pause and
-at the end, and takes at least two seconds between rest and the top speed. If a plan broke one, the
-program would stop rather than paint a wrong scroll. That no plan ever does is only tested.
+### Proved
+- **Landmarks.** Each is on its layer, and is in the middle of the window when the crank is at its
+  distance. No other landmark, sign or scenery on its layer or a nearer one overlaps it then. Nearer
+  hills and waterlines, the track and the walker's body are all lower than its base.
+- **Signs.** Each is on the road's layer, and is in the middle of the window at its distance. The
+  crank gets that far, and the sign's time is the first frame on which it has. No scenery on the verge
+  overlaps its board in the window at that distance, in a pause, or on the song's first or last frame.
+- **Scenery** is cleared only if its box would cover a landmark or a board in those ways.
+- **Layers.** Each has one strip, in order from the back, which lasts the whole song. Whenever the
+  crank turns they all move, and a nearer one moves more.
+- **Cranking.** A song is refused for its speed or direction only if no cranking could keep the rules
+  below. Lines, verses, signs and the count-in change neither the cranking nor those refusals.
+- **Other refusals.** A sheet is refused for a sign beyond the end only if the planned cranking stops
+  short of one. It's refused for cover only if a landmark's box meets that of a landmark or sign that
+  isn't behind it on its cue, though the pictures may not touch. Each such pair gets a message.
+- **Saving.** `paint` makes no folder and saves nothing unless the sheet was accepted. `rehearse`
+  judges the sheet before FROM and TO. It saves only if all three were accepted and FILE was found not
+  to be the sheet, and lists nothing until it has saved.
+- **Rehearsals.** The window has the performance's frame at each moment of the song, in the count-in
+  too. It holds the first frame before 0:00, and stays on TO. Each caption in the passage is prompted
+  from when the one before it appears until its own frame. A countdown has one number on each frame,
+  which is the seconds left, rounded up.
 
-**Only tested:**
-- That the SVG shows what was planned. The tests play it in a small viewer of their own
-  (src/viewer.tests), which refuses any markup that it doesn't know.
-  - On its cue, each landmark is centered and nothing is painted over it, be it scenery, a hill,
-    water, the walker or the caption. That's tried for every picture, layer and country.
-  - On every frame, each layer is where the crank puts it, and it stays there when the song ends.
-  - A sign has its size, and is centered at its distance in the animation, a still and a rehearsal,
-    and at that place on the road's strip. It's over the road's scenery and behind the walker, with
-    its words above her. Signs add nothing else to a picture.
-  - Nothing is painted over a sign's board at its distance, in a pause or at either end of the song.
-  - A sign's words are as large as one or two centered rows allow, and at least 10 pixels, or else
-    the sheet is refused.
-  - Stills match the animation, and captions come on time and can be read.
-  - On every frame of a rehearsal, the window matches the performance's, and the caption, the time,
-    the prompt and its count are as the sheet says. A count-in has only the title and its count.
-  - Each strip matches its layer and is long enough, and each timing mark is where the window's
-    middle is at that time.
-  - Captions, prompts, labels and signs fit their pictures, and none is printed over another. That's
-    measured with the widths of Times, so a much wider font may not fit.
-- That a real browser agrees. test/browser.sh plays the examples and a rehearsal in Chromium, and is
-  skipped if that isn't installed. No other browser has been tried.
-- Which cues a refusal for speed or direction names. That's compared with an exhaustive search on
-  small journeys.
-- That the crank keeps a steady pace where it can. The limits alone would let it stop and start.
-- That each landmark has the picture that its cue names, balanced about its base and inside the
-  window, that ships are in water and the rest on land, and that forests, towns and shores are where
-  the sheet puts them. That an inn looks like an inn is only checked by eye.
-- That a sheet with no signs gives the same pictures and timetable as before there were any. That's
-  tried on one song, against digests from the older program.
-- Reading the sheet, the gap between signs, where a verse ends, the messages, what's printed, and
-  that a seed always paints the same landscape.
-- That a sheet reads the same whichever line endings and spaces it's typed with.
+### Checked on every run
+The crank starts at rest at pace 0, and is at each landmark's distance on its cue frame. It never
+turns backward or exceeds the top speed, is still in each pause and at the end, and takes at least two
+seconds between rest and the top speed. If a plan broke one of these rules, the program would stop
+rather than paint a wrong scroll.
+
+### Only tested
+- **The sheet and the reports.** Tests cover reading the sheet with any line endings and spaces, the
+  gap between signs, where a verse ends, how captions are made, and all that's printed, such as the
+  names in a message and a sign's time in the timetable.
+- **The plan.** Tests check that it never breaks the crank's rules, keeps a steady pace where it can,
+  and blames the same cues as an exhaustive search does on small journeys.
+- **The landscape.** Tests check that landmarks have the right pictures, that ships are in water and
+  that stretches are in place. Lines, verses, signs and the count-in leave it alone but for what a
+  sign clears, and only signs among them cause a refusal for cover. A seed always paints the same
+  landscape, and one song with no signs is compared with digests of its earlier pictures.
+- **The SVG.** A small viewer (src/viewer.tests) checks that the animation, stills, strips and
+  rehearsals show what was planned. That includes each layer's place on every frame, and the timing
+  marks, captions and prompts. It also checks that landmarks and boards are painted where the proofs
+  take them to be, with nothing over them.
+- **Lettering.** Words fit their pictures and don't overlap, and a sign's are as large as its board
+  allows. That's measured in Times, so a much wider font may not fit.
+- **A real browser.** test/browser.sh plays the examples and a rehearsal in Chromium, if that's
+  installed. No other has been tried, and that an inn looks like an inn is only checked by eye.
